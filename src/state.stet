@@ -1,0 +1,49 @@
+// The stored data, and the rules that every change to it has to pass.
+import error
+import unicode
+import server/saved_state { Tx }
+import server/store
+import ./sample { Sample }
+
+// Every other member is a technician.
+pub const lead_role = 1
+
+pub data SampleIndexes { label: store.Index<Text> }
+
+pub SampleIndexes is store.Indexes<Text, Sample> {
+  fn add_keys(edit self, _id: Text, sample: Sample) {
+    // If one piece of wood were registered twice, it could be scored against itself.
+    @label.add_unique(unicode.name_key(sample.label))
+  }
+}
+
+pub type State {
+  pub samples: store.Table<Text, Sample, store.InMemory, SampleIndexes> = store.Table(),
+}
+
+pub State is store.Tables
+
+pub const database = saved_state.Database<State>.new()
+
+pub fn State.add_sample(edit self, id: Str, take sample: Sample) {
+  if @samples.has_conflict(id, sample) {
+    fail error.conflict("another sample has that label", code: "label_taken")
+  }
+
+  @samples.insert(id, sample)
+}
+
+pub State is saved_state.Stored {
+  keeps_members = true
+
+  fn rules(before: State, after: State, edit tx: Tx) {
+    State { samples } = after  // A new table won't compile until it's listed here.
+    is_lead = tx.role >= lead_role
+
+    lead_keeps_catalog = samples.all_changes(before.samples, (_, earlier, later) => {
+      is_lead or (earlier?.label == later?.label and earlier?.estimate == later?.estimate)
+    })
+
+    tx.guard_rule("only the lead adds, removes or describes a sample", lead_keeps_catalog)
+  }
+}

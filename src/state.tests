@@ -1,0 +1,24 @@
+// These tests break each rule in `State.rules` on purpose. The routes never do, so nothing else
+// would notice if a rule were weakened or removed.
+
+// Returns whether the rules let someone with this role change a sample's row in this way.
+fn is_allowed(role: Int, earlier: Sample?, later: Sample?) -> Bool {
+  var before = State {}, after = State {}
+  if earlier is some(sample) { before.samples.put("s", sample) }
+  after = copy before
+  if later is some(sample) { after.samples.put("s", sample) } else { after.samples.remove("s") }
+
+  var tx = saved_state.fake_tx("ann", Moment.epoch(), role: role)
+  saved_state.run_rules(before, after, edit tx)
+  tx.broken_rule is none
+}
+
+const technician = 0
+
+test "only the lead adds, removes or describes a sample" {
+  oak = Sample { label: "oak" }
+  (earlier, later): (Sample?, Sample?) =
+    each((none, oak), (oak, none), (oak, Sample { label: "elm" }))
+  expect is_allowed(lead_role, earlier, later)
+  expect not is_allowed(technician, earlier, later)
+}

@@ -1,0 +1,43 @@
+// Checks the built server, for what a simulation can't show: real sockets, files and speed.
+import exec
+import json { Json }
+import settings
+import web
+
+data Login is Json { name: Text, password: Text }
+data Session is Json { token: Text }
+data Sample is Json { id: Text }
+
+const lead_name: Literal = "lead"
+const lead_password: Literal = "a long password"
+
+// Starts the server, and waits until it says that it's ready.
+fn start() -> exec.Child {
+  program = settings.program("PROGRAM") else panic("PROGRAM isn't set")
+  options = exec.Start {
+    output: :pipe,
+    error: :inherit,
+    settings: [
+      exec.EnvVar { name: "LEAD_NAME", value: "{lead_name}" },
+      exec.EnvVar { name: "LEAD_PASSWORD", value: "{lead_password}" },
+    ],
+    overrides: exec.any_environment(),
+  }
+
+  :started(server) = exec.start(program, options) else panic("the server didn't start")
+  if Exec.stream(server, :output)?.next() is none { panic("the server didn't start") }
+  server
+}
+
+fn main() {
+  url = settings.url("URL") else panic("URL isn't set")
+  var api = web.Client { site: web.site(url) }, server = start()
+  token = api.post_json<Session>("/login", json.encode(Login {
+    name: lead_name,
+    password: lead_password,
+  })).token
+
+  api.auth = web.bearer_from_secret(copy token, url)
+  _ = api.post_json<Sample>("/samples", `{"label":"oak"}`)
+  if exec.stop(server, :term, 10s) is not :exited(0) { panic("the server didn't stop cleanly") }
+}
