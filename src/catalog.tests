@@ -1,11 +1,11 @@
 import server/scenarios { anonymous, kill, start }
-import ./lab { log_in, refusal, with_server }
+import ./lab { signed_in, refusal, with_server }
 
 with scenarios
 
 test "a label is registered once, however it's capitalized, and survives a crash" {
   with_server(() => {
-    lead = log_in("lead")
+    lead = signed_in("lead")
     expect anonymous().post("/samples", `{"label":"OAK-1"}`).status() == 401
     expect lead.post("/samples", `{"label":"OAK-1"}`).status() == 201
 
@@ -17,7 +17,7 @@ test "a label is registered once, however it's capitalized, and survives a crash
 
 test "a blank label or a backward estimate is refused" {
   with_server(() => {
-    lead = log_in("lead")
+    lead = signed_in("lead")
     expect lead.post("/samples", `{"label":" "}`).status() == 400
     expect lead.post("/samples", `{"label":"a","estimate":{"first":9,"last":8}}`).status() == 400
   })
