@@ -1,20 +1,79 @@
 // The routes that register samples and show them.
+import error
 import json { Json }
-import server/http { Created, Reply, Request, Response, Staff }
+import server/http { Created, Reply, Request, Response, SignedIn, Staff }
 import server/verbs { Verbs }
-import ./rings { Years }
-import ./sample { Label, Sample }
+import ./rings { Series, Widths, Year, Years }
+import ./sample { Acceptance, Label, Sample, Status }
 import ./state { database }
+import ./views { SampleView }
 
-pub fn add_routes(edit router: http.Router<Text>) { router.write("POST /samples", register) }
+pub fn add_routes(edit router: http.Router<Text>) {
+  router.write("POST /samples", register)
+  router.write("POST /anchors", add_anchor)
+  router.read("GET /samples", list)
+  router.read("GET /samples/:id", show)
+  router.write("DELETE /samples/:id", remove)
+}
 
 data NewSample is Json { label: Label, estimate: Years? }
-data Registered is Json { id: Text, label: Text, estimate: Years? }
 
 fn register(lead: Staff<Text>, request: Request, new: NewSample) -> Response {
   database.write(request, lead, (state, tx) => {
     id = tx.new_id()
-    state.add_sample(id, Sample { label: new.label, estimate: new.estimate })
-    Created(Registered { id, label: new.label, estimate: new.estimate }).respond()
+    sample = Sample { label: new.label, estimate: new.estimate }
+    state.add_sample(id, sample)
+    Created(views.summary(id, sample)).respond()
+  })
+}
+
+// An anchor is a series whose years are known some other way, as from a living tree. It's accepted
+// on the lead's word, which is how the reference begins.
+data NewAnchor is Json { label: Label, first_year: Year, widths: Widths }
+
+fn add_anchor(lead: Staff<Text>, request: Request, new: NewAnchor) -> Response {
+  database.write(request, lead, (state, tx) => {
+    series = Series.dated(new.first_year, new.widths, rings.year_of(tx.now))
+      else fail error.bad_request("the last ring would be in the future", code: "future_year")
+
+    id = tx.new_id()
+    acceptance = Acceptance { series, measured_by: tx.user_id, accepted_by: tx.user_id }
+    sample = Sample { label: new.label, stage: :accepted(acceptance) }
+    state.add_sample(id, sample)
+    Created(views.summary(id, sample)).respond()
+  })
+}
+
+type PageSize = Int where 1 <= it <= 200
+data Wanted is http.Query { status: Status?, from: Text = "", limit: PageSize = 50 }
+
+data SamplePage is Json { samples: List<SampleView>, next: Text? }
+
+fn list(_: SignedIn<Text>, request: Request, wanted: Wanted) -> SamplePage {
+  database.read(request, state => {
+    page = if wanted.status is some(status) {
+      state.samples
+        .all_with_key(it => it.status, status.name)
+        .page(wanted.from, wanted.limit, (id, it) => views.summary(id, it))
+    } else {
+      state.samples.all().page(wanted.from, wanted.limit, (id, it) => views.summary(id, it))
+    }
+
+    SamplePage { samples: page.items, next: page.next }
+  })
+}
+
+fn show(_: SignedIn<Text>, request: Request, id: Str) -> SampleView {
+  database.read(request, state => views.detail(id, state.sample(id)))
+}
+
+fn remove(lead: Staff<Text>, request: Request, id: Str) -> Response {
+  database.write(request, lead, (state, _) => {
+    if state.sample(id).stage is not :unmeasured {
+      fail error.conflict("only a sample without widths can be removed", code: "wrong_status")
+    }
+
+    state.samples.remove(id)
+    http.empty(204)
   })
 }

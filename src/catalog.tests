@@ -22,3 +22,41 @@ test "a blank label or a backward estimate is refused" {
     expect lead.post("/samples", `{"label":"a","estimate":{"first":9,"last":8}}`).status() == 400
   })
 }
+
+test "an anchor is accepted at once, with an entry for each year" {
+  with_server(() => {
+    lead = signed_in("lead")
+    added = lead.post("/anchors", `{"label":"a","first_year":2025,"widths":[900,null,700]}`)
+    shown = lead.get("/samples/{added.text_at("id")}")
+    expect shown.text_at("status") == "accepted"
+    expect shown.json_at("years") == `{"first":2025,"last":2027}`
+    expect shown.int_at("entries.size") == 3
+    expect shown.json_at("entries.1") == `{"year":2026,"width":null,"missing":true}`
+  })
+}
+
+test "an anchor with impossible widths or years is refused" {
+  with_server(() => {
+    lead = signed_in("lead")
+    for widths in ["[]", "[0]", "[-5]", "[100001]", "[1.5]", "[null,5]", "[5,null]", "[5,5,5]"] {
+      body = "\{\"label\":\"a\",\"first_year\":2026,\"widths\":{widths}}"
+      expect lead.post("/anchors", body).status() == 400
+    }
+  })
+}
+
+test "samples are listed by status and in pages, and an unmeasured one can be removed" {
+  with_server(() => {
+    lead = signed_in("lead")
+    anchor = lead.post("/anchors", `{"label":"a","first_year":1,"widths":[9]}`).text_at("id")
+    sample = lead.post("/samples", `{"label":"b"}`).text_at("id")
+    expect lead.get("/samples?status=unmeasured").text_at("samples.0.id") == sample
+    expect lead.get("/samples?status=accepted").int_at("samples.size") == 1
+    next = lead.get("/samples?limit=1").text_at("next")
+    expect lead.get("/samples?limit=1&from={next}").text_at("samples.0.id") == sample
+
+    expect refusal(lead.delete("/samples/{anchor}")) == "409 wrong_status"
+    expect lead.delete("/samples/{sample}").status() == 204
+    expect lead.get("/samples/{sample}").status() == 404
+  })
+}

@@ -3,17 +3,19 @@ import error
 import unicode
 import server/saved_state { Tx }
 import server/store
+import ./rings { Series }
 import ./sample { Sample }
 
 // Every other member is a technician.
 pub const lead_role = 1
 
-pub data SampleIndexes { label: store.Index<Text> }
+pub data SampleIndexes { label: store.Index<Text>, status: store.Index<Text> }
 
 pub SampleIndexes is store.Indexes<Text, Sample> {
   fn add_keys(edit self, _id: Text, sample: Sample) {
     // If one piece of wood were registered twice, it could be scored against itself.
     @label.add_unique(unicode.name_key(sample.label))
+    @status.add(sample.status().name)
   }
 }
 
@@ -24,6 +26,8 @@ pub type State {
 pub State is store.Tables
 
 pub const database = saved_state.Database<State>.new()
+
+pub fn State.sample(self, id: Str) -> Sample { error.found(@samples.get(id)) }
 
 pub fn State.add_sample(edit self, id: Str, take sample: Sample) {
   if @samples.has_conflict(id, sample) {
@@ -45,5 +49,15 @@ pub State is saved_state.Stored {
     })
 
     tx.guard_rule("only the lead adds, removes or describes a sample", lead_keeps_catalog)
+
+    lead_accepts = samples.all_changes(before.samples, (_, earlier, later) => {
+      is_lead or accepted_series(earlier) == accepted_series(later)
+    })
+
+    tx.guard_rule("only the lead changes what's in the reference", lead_accepts)
   }
+}
+
+fn accepted_series(row: Sample?) -> Series? {
+  if row is some(sample) and sample.stage is :accepted(it) { it.series } else { none }
 }

@@ -1,5 +1,7 @@
 // These tests break each rule in `State.rules` on purpose. The routes never do, so nothing else
 // would notice if a rule were weakened or removed.
+import ./rings { Widths, Year }
+import ./sample { Acceptance }
 
 // Returns whether the rules let someone with this role change a sample's row in this way.
 fn is_allowed(role: Int, earlier: Sample?, later: Sample?) -> Bool {
@@ -21,4 +23,20 @@ test "only the lead adds, removes or describes a sample" {
     each((none, oak), (oak, none), (oak, Sample { label: "elm" }))
   expect is_allowed(lead_role, earlier, later)
   expect not is_allowed(technician, earlier, later)
+}
+
+fn accepted(first_year: Year, take widths: Widths) -> Sample {
+  series = Series { first_year, widths }
+  Sample {
+    label: "oak",
+    stage: :accepted(Acceptance { series, measured_by: "bo", accepted_by: "lead" }),
+  }
+}
+
+test "only the lead changes what's in the reference" {
+  (inside, outside) = (accepted(1900, [5, 6]), Sample { label: "oak" })
+  expect not is_allowed(technician, outside, inside)
+  expect not is_allowed(technician, inside, outside)
+  expect not is_allowed(technician, inside, accepted(1901, [5, 6]))
+  expect is_allowed(lead_role, none, inside)
 }
