@@ -3,8 +3,9 @@ import error
 import unicode
 import server/saved_state { Tx }
 import server/store
+import ./reference { Source }
 import ./rings { Series }
-import ./sample { Sample }
+import ./sample { Sample, Status }
 
 // Every other member is a technician.
 pub const lead_role = 1
@@ -35,6 +36,25 @@ pub fn State.add_sample(edit self, id: Str, take sample: Sample) {
   }
 
   @samples.insert(id, sample)
+}
+
+// The series that a sample may be scored against.
+pub fn State.sources_for(self, id: Str) -> List<Source> {
+  claim every source in result { source.sample != id }
+  claim every source in result {
+    @samples.row(source.sample) is some(sample)
+      and sample.stage is :accepted(acceptance)
+      and acceptance.series == source.series
+  }
+
+  var sources = List<Source>()
+  for row in @samples.all_with_key(it => it.status, Status.accepted.name) {
+    if row.key() != id and row.value().stage is :accepted(acceptance) {
+      sources.push(Source { sample: row.key(), series: acceptance.series })
+    }
+  }
+
+  sources
 }
 
 pub State is saved_state.Stored {

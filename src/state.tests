@@ -40,3 +40,12 @@ test "only the lead changes what's in the reference" {
   expect not is_allowed(technician, inside, accepted(1901, [5, 6]))
   expect is_allowed(lead_role, none, inside)
 }
+
+test "a sample's sources are all the other accepted series" {
+  var state = State {}
+  state.samples.put("a", accepted(1900, [5, 6]))
+  state.samples.put("b", Sample { ..accepted(1800, [7]), label: "elm" })
+  state.samples.put("c", Sample { label: "ash" })
+  expect state.sources_for("a").map(it => it.sample) == ["b"]
+  expect state.sources_for("c").map(it => it.sample) == ["a", "b"]
+}

@@ -1,0 +1,57 @@
+// Turns ring widths into the pattern of wide and narrow years that different trees share.
+import ./rings { Width }
+
+// A value for each ring or year, in standard deviations from normal growth. It's none where there's
+// nothing to compare, as for a missing ring.
+pub type Pattern = List<F64?>
+
+// A ring is compared with this many on each side, which takes out the tree's size and age.
+const trend_reach = 10
+
+// One freak ring, or a typing slip, counts for no more than this many standard deviations.
+const outlier_limit = 3.0
+
+pub fn of_widths(widths: [Width?]) -> Pattern {
+  logs = widths.map(width => width.map(it => F64(it).ln()))
+  standardized(without_carryover(without_trend(logs)))
+}
+
+fn without_trend(values: [F64?]) -> Pattern {
+  List.filled_by(values.size, at => {
+    value = try values[at]
+    nearby = values[max(at - trend_reach, 0)..min(at + trend_reach + 1, values.size)]
+    some(value - nearby.sum(it => it else 0.0) / F64(nearby.count(it => it is not none)))
+  })
+}
+
+// A good year helps a tree in the next one too. Left in, that makes unrelated series look alike,
+// so this subtracts the part of each value that the one before it predicts.
+fn without_carryover(values: [F64?]) -> Pattern {
+  var products = 0.0, squares = 0.0
+  for at, entry in values {
+    value = entry else continue
+    products += value * previous(values, at)
+    squares += value * value
+  }
+
+  carryover = if squares > 0.0 { products / squares } else { 0.0 }
+  List.filled_by(
+    values.size,
+    at => values[at].map(value => value - carryover * previous(values, at)),
+  )
+}
+
+// A year that wasn't measured counts as a normal one.
+fn previous(values: [F64?], at: Int) -> F64 {
+  if at == 0 { 0.0 } else { values[at - 1] else 0.0 }
+}
+
+// Scales values that vary around 0 to a standard deviation of 1.
+pub fn standardized(values: [F64?]) -> Pattern {
+  known = values.filter_map(value => value)
+  spread = if known.is_empty() { 0.0 } else { (known.sum(it => it * it) / F64(known.size)).sqrt() }
+
+  // Equal widths have no pattern. Scaling up their rounding errors would invent one.
+  if spread < 1e-9 { return values.map(value => value.map(_ => 0.0)) }
+  values.map(value => value.map(it => (it / spread).clamp(-outlier_limit, outlier_limit)))
+}
