@@ -20,6 +20,9 @@ pub type Widths = List<Width?>
   where 1 <= it.size <= max_rings and it[0] is not none and it[it.size - 1] is not none,
     "must be 1 to 5,000 rings, and can't begin or end with a missing one"
 
+// The rings from `start` up to but not including `end`, counted from 0.
+pub data Stretch { start: Size, end: Size } where start < end
+
 // Dated rings. Only the first year is stored, so no year can be skipped or repeated.
 pub data Series { first_year: Year, widths: Widths } where first_year + widths.size - 1 <= 9_999
 
