@@ -32,3 +32,14 @@ pub fn forest(first_year: Year, years: Int) -> Reference {
     List.filled_by(4, n => source("old {n}", first_year, tree(900_000 + n, first_year, years)))
   )
 }
+
+// What a technician reports who passes over `count` rings, starting with ring `at`.
+pub fn overlooking(widths: Widths, at: Int, count: Int = 1) -> Widths {
+  widths[..at] + widths[at + count..]
+}
+
+// What a technician reports who takes a dark band in ring `at` for the end of a year.
+pub fn splitting(widths: Widths, at: Int) -> Widths {
+  half = widths[at].map(width => Width(width.ceil_div(2)))
+  widths[..at] + [half, half] + widths[at + 1..]
+}
