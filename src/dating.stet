@@ -1,0 +1,112 @@
+// Decides what a series' match with the reference amounts to.
+import ./alignment { Fit, Ranking }
+import ./breaks { Break }
+import ./pattern
+import ./reference { Reference }
+import ./rings { Series, Stretch, Widths, Year }
+
+// Scores are t-values in hundredths. A window needs less than a date does, since all that it can
+// lead to is a second look.
+const min_score_to_date = 600
+const min_score_to_follow = 550
+
+// Rings between two mistakes may be too few for a window of their own, so alignments this many
+// years from a window's are followed too.
+const drift = 3
+
+pub type Reason = too_little_overlap | weak | nearly_tied | impossible_years | unresolved_break
+
+pub data Proposal { series: Series, ranking: Ranking }
+
+pub type Verdict = dated(Proposal) | broken(List<Break>) | undated(Reason)
+
+// `ranking` is none if the window overlaps the reference nowhere.
+pub data Window { rings: Stretch, ranking: Ranking? }
+
+pub data Report { verdict: Verdict, whole: Ranking?, windows: List<Window> }
+
+pub fn assess(sample: Str, widths: Widths, reference: Reference, this_year: Year) -> Report {
+  proved require every source in reference.samples { source != sample }
+  claim if result.verdict is :dated(proposal) {
+    proposal.series.widths == widths
+      and proposal.series.first_year == proposal.ranking.best.first_year
+  }
+
+  // Dates come from a strong fit, and no other position of the whole series comes close to it.
+  claim if result.verdict is :dated(proposal) {
+    all_fits =
+      alignment.slide(pattern.of_widths(widths), Stretch { start: 0, end: widths.size }, reference)
+    all_fits.has(proposal.ranking.best) and stands_out(proposal.ranking.best, all_fits)
+  }
+
+  values = pattern.of_widths(widths)
+  fits = alignment.slide(values, Stretch { start: 0, end: widths.size }, reference)
+  whole = alignment.rank(fits)
+  windows = alignment.windows(widths.size).map(rings => {
+    Window { rings, ranking: alignment.rank(alignment.slide(values, rings, reference)) }
+  })
+
+  first_years = worth_following(windows.map(window => window.ranking) + [whole])
+  runs = breaks.trace(values, reference, first_years)
+  verdict = if runs.size > 1 {
+    Verdict.broken(breaks.between(runs, values, reference))
+  } else {
+    judge(widths, fits, runs[0].alignment, this_year)
+  }
+
+  Report { verdict, whole, windows }
+}
+
+fn worth_following(rankings: [Ranking?]) -> List<Int> {
+  var first_years = Set<Int>()
+  for ranking in rankings.filter_map(it => it) {
+    if ranking.best.score < min_score_to_follow or ranking.is_nearly_tied() { continue }
+    for shift in -drift..=drift { first_years.add(ranking.best.first_year + shift) }
+  }
+
+  first_years.keys()
+}
+
+// The verdict on a series with no jump. `fits` are the whole series', and `traced` is the alignment
+// that its rings follow.
+fn judge(widths: Widths, fits: [Fit], traced: breaks.Alignment, this_year: Year) -> Verdict {
+  // Only a fit that deserves it gives the dates, and one that does is never turned down.
+  claim if result is :dated(proposal) {
+    fits.has(proposal.ranking.best)
+      and proposal.series.first_year == proposal.ranking.best.first_year
+      and deserves_date(proposal.ranking.best, fits, widths.size, traced, this_year)
+  }
+
+  claim every fit in fits {
+    if deserves_date(fit, fits, widths.size, traced, this_year) { result is :dated(_) }
+  }
+
+  ranking = alignment.rank(fits) else return :undated(:too_little_overlap)
+  if ranking.best.score < min_score_to_date { return :undated(:weak) }
+  if ranking.is_nearly_tied() { return :undated(:nearly_tied) }
+  if traced is none { return :undated(:weak) }
+  if traced != some(ranking.best.first_year) { return :undated(:nearly_tied) }
+
+  series =
+    Series.dated(ranking.best.first_year, widths, this_year) else return :undated(:impossible_years)
+  :dated(Proposal { series, ranking })
+}
+
+// The fit is strong, has no close rival, is the one that the rings follow, and gives possible
+// years.
+spec fn deserves_date(
+  fit: Fit,
+  fits: [Fit],
+  ring_count: Int,
+  traced: Int?,
+  this_year: Int,
+) -> Bool {
+  stands_out(fit, fits)
+    and traced == some(fit.first_year)
+    and -20_000 <= fit.first_year
+    and fit.first_year + ring_count - 1 <= this_year
+}
+
+spec fn stands_out(fit: Fit, fits: [Fit]) -> Bool {
+  fit.score >= 600 and every other in fits { other == fit or other.score * 5 < fit.score * 4 }
+}

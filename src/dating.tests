@@ -1,0 +1,116 @@
+import ./wood
+
+fn verdict_on(widths: Widths, reference: Reference) -> Verdict {
+  assess("new", widths, reference, 2027).verdict
+}
+
+fn Verdict.first_year(self) -> Int? {
+  if self is :dated(proposal) { Int(proposal.series.first_year) } else { none }
+}
+
+test "a sound series is dated, with or without a marked missing ring" {
+  var widths = wood.tree(1, 1600, 150)
+  if each(false, true) { widths[70] = none }
+  expect verdict_on(widths, wood.forest(1500, 400)).first_year() == 1600
+}
+
+test "a series is broken by an overlooked ring, or by many at once" {
+  count = each(1, 3, 25)
+  widths = wood.overlooking(wood.tree(1, 1600, 220), 100, count)
+  :broken([found]) = verdict_on(widths, wood.forest(1500, 400)) else panic("not one break")
+  expect found.rings_missing() == count and found.stretch.start < 100 < found.stretch.end
+}
+
+test "a tree from elsewhere, and one with equal widths, are weak" {
+  widths: Widths =
+    each(wood.tree(1, 1600, 150, signal: 0.0), List.filled(150, some(rings.Width(900))))
+  expect verdict_on(widths, wood.forest(1500, 400)) == :undated(:weak)
+}
+
+test "a pattern that the reference has twice is nearly tied" {
+  reference = Reference([
+    wood.source("true", 1600, wood.tree(2, 1600, 150)),
+    wood.source("lookalike", 1200, wood.tree(3, 1600, 150)),
+  ])
+
+  expect verdict_on(wood.tree(1, 1600, 150), reference) == :undated(:nearly_tied)
+}
+
+test "a short series, or an empty reference, has too little overlap" {
+  expect verdict_on(wood.tree(1, 1600, 39), wood.forest(1500, 400)) == :undated(:too_little_overlap)
+  expect verdict_on(wood.tree(1, 1600, 150), Reference([])) == :undated(:too_little_overlap)
+}
+
+test "no ring is dated to the future" {
+  reference = wood.forest(1800, 220)
+  expect verdict_on(wood.tree(1, 1900, 128), reference).first_year() == 1900
+  expect verdict_on(wood.tree(1, 1900, 129), reference) == :undated(:impossible_years)
+}
+
+test "a date needs a t-value of 6, and a runner-up under 80% of it" {
+  (best, next, expected) =
+    each((600, 479, true), (599, 0, false), (600, 480, false), (900, 900, false))
+  fits = [
+    Fit { first_year: 7, score: i32(best), overlap: 50 },
+    Fit { first_year: 8, score: i32(next), overlap: 50 },
+  ]
+
+  expect (judge([900], fits, 7, 2027) is :dated(_)) == expected
+}
+
+// How some trees fared. `found` have their mistake inside a break, and `astray` have a break that's
+// somewhere else.
+data Tally {
+  right: Int = 0,
+  wrong: Int = 0,
+  found: Int = 0,
+  astray: Int = 0,
+  undated: Int = 0,
+  rings_sent: Int = 0,
+}
+
+// Assesses many trees against 2,000 years. Each has a ring overlooked if `slip` gives its place.
+fn tally(trees: Int, ring_count: Int, signal: F64, slip: Int? = none) -> Tally {
+  reference = wood.forest(0, 2_000)
+  var total = Tally {}
+  for seed in 0..trees {
+    first_year = seed * 37 % (2_000 - ring_count)
+    var widths = wood.tree(seed, first_year, ring_count, signal)
+    if slip is some(at) { widths = wood.overlooking(widths, at) }
+    match verdict_on(widths, reference) {
+      :dated(proposal) => {
+        is_right = signal > 0.0 and slip is none and proposal.series.first_year == first_year
+        if is_right { total.right += 1 } else { total.wrong += 1 }
+      }
+      :broken(found) => {
+        if slip is some(at) and found.any(it => it.stretch.start < at < it.stretch.end) {
+          total.found += 1
+          total.rings_sent += found.sum(it => it.stretch.end - it.stretch.start)
+        } else {
+          total.astray += 1
+        }
+      }
+      :undated(_) => total.undated += 1
+    }
+  }
+
+  total
+}
+
+// These are rates, since chance can defeat any method. A signal of 0.4 is a correlation of about
+// 0.6 with the reference.
+test "of 100 sound trees, nearly all are dated and none wrongly" {
+  total = tally(100, 150, 0.4)
+  expect total.right >= 95 and total.wrong == 0
+}
+
+test "of 100 unrelated trees, none is dated and few are sent back" {
+  total = tally(100, 150, 0.0)
+  expect total.wrong == 0 and total.astray <= 3
+}
+
+test "of 100 trees that lack a middle ring, none is dated, and most get a short stretch around it" {
+  total = tally(100, 150, 0.4, slip: 75)
+  expect total.wrong == 0 and total.found >= 80 and total.astray <= 2
+  expect total.rings_sent <= 30 * total.found
+}
