@@ -1,8 +1,9 @@
-// The routes that register samples and show them.
+// The routes that register samples and show them, and the years that they cover.
 import error
 import json { Json }
 import server/http { Created, Reply, Request, Response, SignedIn, Staff }
 import server/verbs { Verbs }
+import ./coverage { Span }
 import ./rings { Series, Widths, Year, Years }
 import ./sample { Acceptance, Label, Sample, Status }
 import ./state { database }
@@ -14,6 +15,7 @@ pub fn add_routes(edit router: http.Router<Text>) {
   router.read("GET /samples", list)
   router.read("GET /samples/:id", show)
   router.write("DELETE /samples/:id", remove)
+  router.read("GET /reference", show_reference)
 }
 
 data NewSample is Json { label: Label, estimate: Years? }
@@ -75,5 +77,14 @@ fn remove(lead: Staff<Text>, request: Request, id: Str) -> Response {
 
     state.samples.remove(id)
     http.empty(204)
+  })
+}
+
+data ReferenceView is Json { series: Int, coverage: List<Span> }
+
+fn show_reference(_: SignedIn<Text>, request: Request) -> ReferenceView {
+  database.read(request, state => ReferenceView {
+    series: state.samples.count_by(it => it.status, Status.accepted.name),
+    coverage: state.coverage().spans(),
   })
 }

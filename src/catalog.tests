@@ -32,6 +32,10 @@ test "an anchor is accepted at once, with an entry for each year" {
     expect shown.json_at("years") == `{"first":2025,"last":2027}`
     expect shown.int_at("entries.size") == 3
     expect shown.json_at("entries.1") == `{"year":2026,"width":null,"missing":true}`
+
+    reference = lead.get("/reference")
+    expect reference.int_at("series") == 1
+    expect reference.json_at("coverage.1") == `{"first":2026,"last":2026,"depth":0}`
   })
 }
 

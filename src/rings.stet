@@ -2,8 +2,11 @@
 import json { Json }
 import time
 
+pub const earliest_year = -20_000
+pub const latest_year = 9_999
+
 // Years are numbered as astronomers do it, so 0 is 1 BCE and there's no gap in the count.
-pub type Year = Int where -20_000 <= it <= 9_999
+pub type Year = Int where earliest_year <= it <= latest_year
 
 pub data Years { first: Year, last: Year } where first <= last
 pub Years is Json
@@ -24,7 +27,8 @@ pub type Widths = List<Width?>
 pub data Stretch { start: Size, end: Size } where start < end
 
 // Dated rings. Only the first year is stored, so no year can be skipped or repeated.
-pub data Series { first_year: Year, widths: Widths } where first_year + widths.size - 1 <= 9_999
+pub data Series { first_year: Year, widths: Widths }
+  where first_year + widths.size - 1 <= latest_year
 
 // Returns none if the series would begin before the earliest Year, or end in the future.
 pub fn Series.dated(first_year: Int, widths: Widths, this_year: Year) -> Series? {

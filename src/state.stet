@@ -3,6 +3,7 @@ import error
 import unicode
 import server/saved_state { Tx }
 import server/store
+import ./coverage { Coverage }
 import ./reference { Source }
 import ./rings { Series }
 import ./sample { Sample, Status }
@@ -36,6 +37,11 @@ pub fn State.add_sample(edit self, id: Str, take sample: Sample) {
   }
 
   @samples.insert(id, sample)
+}
+
+pub fn State.coverage(self) -> Coverage {
+  rows = @samples.all_with_key(it => it.status, Status.accepted.name).values()
+  Coverage(rows.filter_map(sample => accepted_series(sample)))
 }
 
 // The series that a sample may be scored against.
