@@ -2,6 +2,7 @@
 import json
 import server/scenarios { Reply, TestClient, anonymous, as_user }
 import ./main
+import ./rings { Widths, Year, Years }
 
 pub fn with_server(scene: fn()) {
   scenarios.run(main.main, settings: ["LEAD_NAME=lead", "LEAD_PASSWORD=lead password"], scene)
@@ -20,4 +21,16 @@ pub fn hire(lead: TestClient, name: Str) -> TestClient {
   body = json.object().put("name", name).put("password", "{name} password").finish()
   expect lead.post("/technicians", body).status() == 201
   signed_in(name)
+}
+
+data NewSample is json.Json { label: Text, estimate: Years? }
+data NewAnchor is json.Json { label: Text, first_year: Year, widths: Widths }
+
+// These two return the new sample's id.
+pub fn register(lead: TestClient, label: Str, estimate: Years? = none) -> Text {
+  lead.post("/samples", json.encode(NewSample { label, estimate })).text_at("id")
+}
+
+pub fn anchor(lead: TestClient, label: Str, first_year: Year, widths: Widths) -> Text {
+  lead.post("/anchors", json.encode(NewAnchor { label, first_year, widths })).text_at("id")
 }

@@ -4,7 +4,17 @@ import ./rings { Series, Years }
 pub type Label = Text where 1 <= it.char_count() <= 80 and not it.is_blank()
 
 // `estimate` is the lead scientist's guess at the years that the sample covers.
-pub data Sample { label: Label, estimate: Years? = none, stage: Stage = :unmeasured }
+pub data Sample {
+  label: Label,
+  estimate: Years? = none,
+  stage: Stage = :unmeasured,
+  lease: Lease? = none,
+}
+
+// A technician's claim on a sample. After `until`, it still counts unless someone else takes over.
+pub data Lease { technician: Text, until: Moment }
+
+const lease_time = 24h
 
 pub type Stage = unmeasured | accepted(Acceptance)
 
@@ -20,3 +30,27 @@ pub fn Sample.status(self) -> Status {
     :accepted(_) => :accepted
   }
 }
+
+pub fn Sample.is_held_by_other(self, technician: Str, now: Moment) -> Bool {
+  @lease is some(lease) and lease.technician != technician and now < lease.until
+}
+
+// Whether the sample has work that this technician could take on now.
+pub fn Sample.is_open_to(self, technician: Str, now: Moment) -> Bool {
+  not @is_held_by_other(technician, now) and @stage is :unmeasured
+}
+
+// Gives the sample to a technician, or renews their claim. Returns false if it isn't open to them.
+pub fn Sample.lend_to(edit self, technician: Str, now: Moment) -> Bool {
+  // Nobody's sample is taken from them early.
+  claim if old @lease is some(lease) and now < lease.until {
+    @lease is some(current) and current.technician == lease.technician
+  }
+
+  if not @is_open_to(technician, now) { return false }
+  @lease = Lease { technician, until: now + lease_time }
+  true
+}
+
+// The years that work on this sample would probably add to the reference.
+pub fn Sample.likely_years(self) -> Years? { @estimate }

@@ -11,13 +11,18 @@ import ./sample { Sample, Status }
 // Every other member is a technician.
 pub const lead_role = 1
 
-pub data SampleIndexes { label: store.Index<Text>, status: store.Index<Text> }
+pub data SampleIndexes {
+  label: store.Index<Text>,
+  status: store.Index<Text>,
+  holder: store.Index<Text>,
+}
 
 pub SampleIndexes is store.Indexes<Text, Sample> {
   fn add_keys(edit self, _id: Text, sample: Sample) {
     // If one piece of wood were registered twice, it could be scored against itself.
     @label.add_unique(unicode.name_key(sample.label))
     @status.add(sample.status().name)
+    if sample.lease is some(lease) { @holder.add_unique(lease.technician) }
   }
 }
 
@@ -81,6 +86,12 @@ pub State is saved_state.Stored {
     })
 
     tx.guard_rule("only the lead changes what's in the reference", lead_accepts)
+
+    claims_are_respected = samples.all_old_rows(before.samples, sample => {
+      is_lead or not sample.is_held_by_other(tx.user_id, tx.now)
+    })
+
+    tx.guard_rule("only its holder or the lead changes a claimed sample", claims_are_respected)
   }
 }
 

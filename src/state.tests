@@ -1,7 +1,7 @@
 // These tests break each rule in `State.rules` on purpose. The routes never do, so nothing else
 // would notice if a rule were weakened or removed.
 import ./rings { Widths, Year }
-import ./sample { Acceptance }
+import ./sample { Acceptance, Lease }
 
 // Returns whether the rules let someone with this role change a sample's row in this way.
 fn is_allowed(role: Int, earlier: Sample?, later: Sample?) -> Bool {
@@ -48,4 +48,15 @@ test "a sample's sources are all the other accepted series" {
   state.samples.put("c", Sample { label: "ash" })
   expect state.sources_for("a").map(it => it.sample) == ["b"]
   expect state.sources_for("c").map(it => it.sample) == ["a", "b"]
+}
+
+fn held_by(holder: Str, left: Duration) -> Sample {
+  Sample { label: "oak", lease: Lease { technician: holder, until: Moment.epoch() + left } }
+}
+
+test "only its holder or the lead changes a claimed sample" {
+  expect not is_allowed(technician, held_by("bo", 1ms), held_by("ann", 1h))
+  expect is_allowed(technician, held_by("bo", 0s), held_by("ann", 1h))
+  expect is_allowed(technician, held_by("ann", 1h), Sample { label: "oak" })
+  expect is_allowed(lead_role, held_by("bo", 1h), Sample { label: "oak" })
 }

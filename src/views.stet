@@ -8,6 +8,8 @@ pub data SampleView {
   label: Text,
   status: Status,
   estimate: Years?,
+  claimed_by: Text?,
+  claimed_until: Moment?,
   measured_by: Text? = none,
   accepted_by: Text? = none,
   years: Years? = none,
@@ -23,6 +25,8 @@ pub fn summary(id: Str, sample: Sample) -> SampleView {
     label: sample.label,
     status: sample.status(),
     estimate: sample.estimate,
+    claimed_by: sample.lease?.technician,
+    claimed_until: sample.lease?.until,
   }
 
   match sample.stage {

@@ -1,0 +1,97 @@
+// The routes by which technicians claim samples. Each holds one at a time.
+import error
+import json { Json }
+import server/http { Request, Response, SignedIn }
+import server/saved_state { Tx }
+import server/verbs { Verbs }
+import ./coverage { Coverage }
+import ./sample { Status }
+import ./state { State, database, lead_role }
+import ./views { SampleView }
+
+pub fn add_routes(edit router: http.Router<Text>) {
+  router.read("GET /queue", show_queue)
+  router.write("POST /claims", claim_next)
+  router.write("POST /samples/:id/claim", claim_chosen)
+  router.write("DELETE /samples/:id/claim", release)
+}
+
+// The ids of the samples that are open to a technician. Those likely to cover the thinnest years
+// come first, those with no estimate last, and equals in the order that they were registered.
+fn ranked(state: State, coverage: Coverage, technician: Str, now: Moment) -> List<Text> {
+  var open = List<(Int, Text)>()
+  for row in state.samples.all_with_key(it => it.status, Status.unmeasured.name) {
+    sample = row.value()
+    if not sample.is_open_to(technician, now) { continue }
+    need = if sample.likely_years() is some(years) { coverage.need(years) } else { 0 }
+    open.push((-need, row.key()))
+  }
+
+  open.sorted().map(((_, id)) => id)
+}
+
+const most_shown = 200
+
+data Queue is Json { waiting: Int, samples: List<SampleView> }
+
+fn show_queue(caller: SignedIn<Text>, request: Request) -> Queue {
+  now = Clock.now()
+  database.read(request, state => {
+    ids = ranked(state, state.coverage(), caller.id, now)
+    Queue {
+      waiting: ids.size,
+      samples: ids.first_items(most_shown).map(id => views.summary(id, state.sample(id))),
+    }
+  })
+}
+
+fn claim_next(caller: SignedIn<Text>, request: Request) -> Response {
+  // This reads every accepted ring, so it's kept out of the change. If it's a moment out of date,
+  // that only affects the order.
+  coverage = database.read(request, state => state.coverage())
+  database.write(request, caller, (state, tx) => {
+    if held_by(state, tx.user_id) is some(id) { return lend(edit state, tx, id) }
+    [id, ..] = ranked(state, coverage, tx.user_id, tx.now) else return http.empty(204)
+    lend(edit state, tx, id)
+  })
+}
+
+fn claim_chosen(caller: SignedIn<Text>, request: Request, id: Str) -> Response {
+  database.write(request, caller, (state, tx) => {
+    if held_by(state, tx.user_id) is some(held) and held != id {
+      fail error.conflict("finish or release your sample first", code: "holding_another")
+    }
+
+    lend(edit state, tx, id)
+  })
+}
+
+fn held_by(state: State, technician: Str) -> Text? {
+  (id, _) = try state.samples.find(it => it.holder, technician)
+  id
+}
+
+fn lend(edit state: State, tx: Tx, id: Str) -> Response {
+  var sample = state.sample(id)
+  if not sample.lend_to(tx.user_id, tx.now) {
+    fail error.conflict("that sample has no work that's open to you", code: "not_open")
+  }
+
+  state.samples.put(id, sample)
+  http.json_of(200, views.detail(id, sample))
+}
+
+// The lead may release anyone's claim.
+fn release(caller: SignedIn<Text>, request: Request, id: Str) -> Response {
+  database.write(request, caller, (state, tx) => {
+    var sample = state.sample(id)
+    lease = sample.lease else fail error.conflict("nobody holds that sample", code: "not_claimed")
+    if lease.technician != tx.user_id and tx.role < lead_role {
+      fail error.forbidden("someone else holds that sample", code: "not_yours")
+    }
+
+    sample.lease = none
+    state.samples.put(id, sample)
+    http.empty(204)
+  })
+}
