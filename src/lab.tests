@@ -3,6 +3,7 @@ import json
 import server/scenarios { Reply, TestClient, anonymous, as_user }
 import ./main
 import ./rings { Widths, Year, Years }
+import ./wood
 
 pub fn with_server(scene: fn()) {
   scenarios.run(main.main, settings: ["LEAD_NAME=lead", "LEAD_PASSWORD=lead password"], scene)
@@ -33,4 +34,19 @@ pub fn register(lead: TestClient, label: Str, estimate: Years? = none) -> Text {
 
 pub fn anchor(lead: TestClient, label: Str, first_year: Year, widths: Widths) -> Text {
   lead.post("/anchors", json.encode(NewAnchor { label, first_year, widths })).text_at("id")
+}
+
+// Logs the lead in, and has them start the reference with a tree of the years 1700 to 1999.
+pub fn lead_with_reference() -> TestClient {
+  lead = signed_in("lead")
+  _ = anchor(lead, "anchor", 1700, wood.tree(100, 1700, 300, signal: 0.9))
+  lead
+}
+
+pub fn widths_body(widths: Widths) -> Text { json.object().put("widths", widths).finish() }
+
+// Claims a sample, and submits its widths.
+pub fn measure(technician: TestClient, id: Str, widths: Widths) -> Reply {
+  expect technician.post("/samples/{id}/claim", "").status() == 200
+  technician.post("/samples/{id}/widths", widths_body(widths))
 }

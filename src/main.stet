@@ -10,6 +10,7 @@ import server/members
 import server/saved_state
 import ./accounts
 import ./catalog
+import ./measuring
 import ./queue
 import ./state { database, lead_role }
 
@@ -17,6 +18,7 @@ fn add_routes(edit router: http.Router<Text>) {
   accounts.add_routes(edit router)
   catalog.add_routes(edit router)
   queue.add_routes(edit router)
+  measuring.add_routes(edit router)
   router.health("/healthz", () => true)
 }
 

@@ -78,7 +78,7 @@ fn lend(edit state: State, tx: Tx, id: Str) -> Response {
   }
 
   state.samples.put(id, sample)
-  http.json_of(200, views.detail(id, sample))
+  http.json_of(200, views.summary(id, sample))
 }
 
 // The lead may release anyone's claim.

@@ -1,4 +1,5 @@
 // A piece of wood, and how far the lab has got with it.
+import ./measurement { Scored }
 import ./rings { Series, Years }
 
 pub type Label = Text where 1 <= it.char_count() <= 80 and not it.is_blank()
@@ -16,17 +17,22 @@ pub data Lease { technician: Text, until: Moment }
 
 const lease_time = 24h
 
-pub type Stage = unmeasured | accepted(Acceptance)
+pub type Stage = unmeasured | measured(Scored) | accepted(Acceptance)
 
 // The two ids are members'. An anchor counts as measured by the lead who entered it.
 pub data Acceptance { series: Series, measured_by: Text, accepted_by: Text }
 
 // A stage as clients see it, and filter by it.
-pub type Status = unmeasured | accepted
+pub type Status = unmeasured | reexamine | undated | proposed | accepted
 
 pub fn Sample.status(self) -> Status {
   match @stage {
     :unmeasured => :unmeasured
+    :measured(scored) => match scored.finding {
+      :reexamine(_) => :reexamine
+      :undated(_) => :undated
+      :proposed(_) => :proposed
+    }
     :accepted(_) => :accepted
   }
 }

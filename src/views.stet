@@ -1,6 +1,9 @@
 // What clients are shown of a sample. A field that doesn't apply to its status is left out.
 import json { Json }
-import ./rings { Entry, Years }
+import ./alignment { Fit, Ranking }
+import ./breaks { Break }
+import ./dating { Reason }
+import ./rings { Entry, Width, Widths, Years }
 import ./sample { Sample, Status }
 
 pub data SampleView {
@@ -13,12 +16,46 @@ pub data SampleView {
   measured_by: Text? = none,
   accepted_by: Text? = none,
   years: Years? = none,
+  fit: RankingView? = none,
+  reason: Reason? = none,
+  stretch: StretchView? = none,
+  widths: Widths? = none,
   entries: List<Entry>? = none,
 }
 
 pub SampleView is Json
 
-// Everything but the rings, for lists.
+pub data FitView { first_year: Int, t: F64, overlap: Int }
+pub data RankingView { best: FitView, runner_up: FitView? }
+
+// Clients count rings from 1, at the pith.
+pub data StretchView {
+  first_ring: Int,
+  last_ring: Int,
+  likeliest_ring: Int,
+  rings_missing: Int?,
+  widths: List<Width?>,
+}
+
+fn of_fit(fit: Fit) -> FitView {
+  FitView { first_year: fit.first_year, t: F64(fit.score) / 100.0, overlap: fit.overlap }
+}
+
+fn of_ranking(ranking: Ranking) -> RankingView {
+  RankingView { best: of_fit(ranking.best), runner_up: ranking.runner_up.map(fit => of_fit(fit)) }
+}
+
+fn of_break(found: Break, widths: Widths) -> StretchView {
+  StretchView {
+    first_ring: found.stretch.start + 1,
+    last_ring: found.stretch.end,
+    likeliest_ring: found.likeliest + 1,
+    rings_missing: found.rings_missing(),
+    widths: widths[found.stretch.start..found.stretch.end],
+  }
+}
+
+// Everything but the whole series of widths.
 pub fn summary(id: Str, sample: Sample) -> SampleView {
   var view = SampleView {
     id,
@@ -31,6 +68,17 @@ pub fn summary(id: Str, sample: Sample) -> SampleView {
 
   match sample.stage {
     :unmeasured => {}
+    :measured(scored) => {
+      view.measured_by = scored.measurement.by
+      match scored.finding {
+        :reexamine(found) => view.stretch = of_break(found, scored.measurement.widths)
+        :undated(reason) => view.reason = reason
+        :proposed(proposal) => {
+          view.years = proposal.series.years()
+          view.fit = of_ranking(proposal.ranking)
+        }
+      }
+    }
     :accepted(acceptance) => {
       view.measured_by = acceptance.measured_by
       view.accepted_by = acceptance.accepted_by
@@ -45,6 +93,7 @@ pub fn detail(id: Str, sample: Sample) -> SampleView {
   var view = summary(id, sample)
   match sample.stage {
     :unmeasured => {}
+    :measured(scored) => view.widths = scored.measurement.widths
     :accepted(acceptance) => view.entries = acceptance.series.entries()
   }
 

@@ -1,0 +1,36 @@
+// Scoring can take seconds, and other writers would have to wait for it in a change. So a route
+// scores first, and then has its change confirm that those are still the right widths.
+import error
+import server/http { Request }
+import ./measurement { Measurement, Scored }
+import ./reference { Reference }
+import ./rings
+import ./sample { Sample }
+import ./state { State, database }
+
+pub fn score(state: State, id: Str, measurement: Measurement, now: Moment) -> Scored {
+  Scored(id, measurement, Reference(state.sources_for(id)), rings.year_of(now))
+}
+
+// Returns none if there's no such sample, or `measure` refuses it. Saying why is left to the
+// change, which a request that repeats an idempotency key has to reach to get its first response.
+pub fn prepare(
+  request: Request,
+  id: Str,
+  measure: pure fn(Sample) -> Measurement fails error.Error,
+) -> Scored? {
+  now = Clock.now()
+  database.read(request, state => {
+    sample = try state.samples.get(id)
+    measurement = measure(sample) catch _ { return none }
+    some(score(state, id, measurement, now))
+  })
+}
+
+pub fn confirm(prepared: Scored?, measurement: Measurement) -> Scored {
+  if prepared is some(scored) and scored.measurement == measurement { return scored }
+  fail error.conflict(
+    "the sample changed while it was being scored, so try again",
+    code: "try_again",
+  )
+}
