@@ -2,7 +2,7 @@
 import json
 import server/scenarios { Reply, TestClient, anonymous, as_user }
 import ./main
-import ./rings { Widths, Year, Years }
+import ./rings { Width, Widths, Year, Years }
 import ./wood
 
 pub fn with_server(scene: fn()) {
@@ -49,4 +49,19 @@ pub fn widths_body(widths: Widths) -> Text { json.object().put("widths", widths)
 pub fn measure(technician: TestClient, id: Str, widths: Widths) -> Reply {
   expect technician.post("/samples/{id}/claim", "").status() == 200
   technician.post("/samples/{id}/widths", widths_body(widths))
+}
+
+// Answers the stretch that `sent` asks about with these rings.
+pub fn correct(technician: TestClient, sent: Reply, widths: [Width?]) -> Reply {
+  body = json.object()
+    .put("first_ring", sent.int_at("stretch.first_ring"))
+    .put("last_ring", sent.int_at("stretch.last_ring"))
+    .put("widths", copy widths)
+  technician.post("/samples/{sent.text_at("id")}/correction", body.finish())
+}
+
+// The rings that a careful technician finds in that stretch, if all the rings before it were right.
+pub fn true_rings(sent: Reply, tree: Widths) -> List<Width?> {
+  end = sent.int_at("stretch.last_ring") + sent.int_at("stretch.rings_missing")
+  tree[sent.int_at("stretch.first_ring") - 1..end]
 }

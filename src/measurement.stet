@@ -3,10 +3,40 @@ import server/store
 import ./breaks { Break }
 import ./dating { Proposal, Reason }
 import ./reference { Reference }
-import ./rings { Widths, Year }
+import ./rings { Stretch, Width, Widths, Year }
 
-// `by` is the member who measured the whole sample.
-pub data Measurement { by: Text, widths: Widths }
+// `by` is the member who measured the whole sample, and `reexamined` says of each ring whether
+// someone else has since.
+pub data Measurement { by: Text, widths: Widths, reexamined: List<Bool> }
+  where reexamined.size == widths.size
+
+pub fn Measurement.new(by: Str, widths: Widths) -> Measurement {
+  Measurement { by, widths, reexamined: List.filled(widths.size, false) }
+}
+
+// Puts a second technician's rings in place of a stretch. There may be more or fewer of them.
+// Returns none if the result wouldn't be a valid series.
+pub fn Measurement.corrected(self, stretch: Stretch, rings: [Width?]) -> Measurement? {
+  require stretch.end <= @widths.size
+  claim if result is some(new) {
+    new.by == @by and new.widths == @widths[..stretch.start] + rings + @widths[stretch.end..]
+  }
+
+  Measurement {
+    by: @by,
+    widths: try Widths.of(@widths[..stretch.start] + rings + @widths[stretch.end..]),
+    reexamined: @reexamined[..stretch.start]
+      + List.filled(rings.size, true)
+      + @reexamined[stretch.end..],
+  }
+}
+
+// A stretch goes back only if most of it is new. So each round leaves fewer rings that haven't been
+// reexamined, and a sample can't circulate forever.
+fn Measurement.needs_second_look(self, stretch: Stretch) -> Bool {
+  rings = @reexamined[stretch.start..stretch.end]
+  rings.count(is_done => is_done) * 2 < rings.size
+}
 
 pub type Finding = reexamine(Break) | undated(Reason) | proposed(Proposal)
 
@@ -29,7 +59,10 @@ pub fn Scored.new(
   finding: Finding = match dating.assess(sample, measurement.widths, reference, this_year).verdict {
     :dated(proposal) => :proposed(proposal)
     :undated(reason) => :undated(reason)
-    :broken(found) => :reexamine(found[0])
+    :broken(found) => match found.first_where(it => measurement.needs_second_look(it.stretch)) {
+      some(next) => :reexamine(next)
+      none => :undated(:unresolved_break)
+    }
   }
 
   Scored { measurement, finding }

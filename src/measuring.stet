@@ -3,8 +3,8 @@ import error
 import json { Json }
 import server/http { Request, Response, SignedIn }
 import server/verbs { Verbs }
-import ./measurement { Measurement }
-import ./rings { Widths }
+import ./measurement { Measurement, Scored }
+import ./rings { Width, Widths }
 import ./sample { Sample }
 import ./scoring
 import ./state { database }
@@ -12,6 +12,7 @@ import ./views
 
 pub fn add_routes(edit router: http.Router<Text>) {
   router.write("POST /samples/:id/widths", submit_widths)
+  router.write("POST /samples/:id/correction", submit_correction)
 }
 
 data Reported is Json { widths: Widths }
@@ -26,7 +27,35 @@ fn first_measurement(sample: Sample, technician: Str, widths: Widths) -> Measure
     fail error.conflict("that sample needs a correction of one stretch", code: "wrong_status")
   }
 
-  Measurement { by: technician, widths }
+  Measurement(technician, widths)
+}
+
+// It names its stretch, so that a late repeat can't be taken for the answer about the next one.
+data Correction is Json { first_ring: Int, last_ring: Int, widths: List<Width?> }
+  where not widths.is_empty()
+
+fn submit_correction(
+  caller: SignedIn<Text>,
+  request: Request,
+  id: Str,
+  body: Correction,
+) -> Response {
+  submit(caller, request, id, sample => corrected_measurement(sample, caller.id, body))
+}
+
+fn corrected_measurement(sample: Sample, technician: Str, correction: Correction) -> Measurement {
+  check_holder(sample, technician)
+  :measured(Scored { measurement, finding: :reexamine(found) }) = sample.stage
+    else fail error.conflict("that sample has no stretch to correct", code: "wrong_status")
+
+  if correction.first_ring != found.stretch.start + 1 or correction.last_ring != found.stretch.end {
+    fail error.conflict("that isn't the stretch that was sent back", code: "wrong_stretch")
+  }
+
+  measurement.corrected(found.stretch, correction.widths) else fail error.bad_request(
+    "the series would have over 5,000 rings, or begin or end with a missing one",
+    code: "bad_series",
+  )
 }
 
 fn check_holder(sample: Sample, technician: Str) {

@@ -1,5 +1,9 @@
 import server/scenarios { day, wait }
-import ./lab { hire, lead_with_reference, measure, refusal, register, widths_body, with_server }
+import ./lab {
+  correct, hire, lead_with_reference, measure, refusal, register, true_rings, widths_body,
+  with_server,
+}
+import ./rings { Years }
 import ./wood
 
 with scenarios
@@ -56,5 +60,77 @@ test "only the holder submits, and only once, though a repeated key gets the sam
 
     expect refusal(ann.post(path, body)) == "409 not_claimed"
     expect ann.post("/samples/nothing/widths", body).status() == 404
+  })
+}
+
+test "a second technician mends one stretch at a time, and the first never gets the sample" {
+  with_server(() => {
+    lead = lead_with_reference()
+    (ann, bo, oak) = (hire(lead, "ann"), hire(lead, "bo"), register(lead, "oak"))
+    tree = wood.tree(1, 1720, 260)
+    _ = measure(ann, oak, wood.overlooking(wood.splitting(tree, 190), 70))
+
+    for rings_missing in [1, -1] {
+      expect ann.post("/claims", "").status() == 204
+      expect refusal(ann.post("/samples/{oak}/claim", "")) == "409 not_open"
+      sent = bo.post("/claims", "")
+      expect sent.int_at("stretch.rings_missing") == rings_missing
+      expect correct(bo, sent, true_rings(sent, tree)).status() == 200
+    }
+
+    shown = lead.get("/samples/{oak}")
+    expect shown.text_at("status") == "proposed" and shown.int_at("years.first") == 1720
+    expect shown.json_at("widths") == json.encode(tree)
+  })
+}
+
+test "a ring that never grew can be marked, and a break that's confirmed stays undated" {
+  with_server(() => {
+    lead = lead_with_reference()
+    (ann, bo, oak) = (hire(lead, "ann"), hire(lead, "bo"), register(lead, "oak"))
+    var tree = wood.tree(1, 1750, 200)
+    tree[90] = none
+    _ = measure(ann, oak, wood.overlooking(tree, 90))
+    sent = bo.post("/claims", "")
+    rings = true_rings(sent, tree)
+
+    if each(true, false) {
+      expect correct(bo, sent, rings).json_at("years") == `{"first":1750,"last":1949}`
+    } else {
+      reply = correct(bo, sent, rings.filter(ring => ring is not none))
+      expect reply.text_at("status") == "undated" and reply.text_at("reason") == "unresolved_break"
+      expect lead.post("/claims", "").status() == 204
+    }
+  })
+}
+
+test "a correction has to be the holder's, of the right stretch, and leave a valid series" {
+  with_server(() => {
+    lead = lead_with_reference()
+    (ann, bo, oak) = (hire(lead, "ann"), hire(lead, "bo"), register(lead, "oak"))
+    other_stretch = `{"first_ring":1,"last_ring":2,"widths":[5]}`
+    expect ann.post("/claims", "").status() == 200
+    expect refusal(ann.post("/samples/{oak}/correction", other_stretch)) == "409 wrong_status"
+    _ = measure(ann, oak, wood.overlooking(wood.tree(1, 1750, 200), 90))
+
+    sent = bo.post("/claims", "")
+    expect refusal(correct(ann, sent, [5])) == "409 not_claimed"
+    expect refusal(bo.post("/samples/{oak}/correction", other_stretch)) == "409 wrong_stretch"
+    expect refusal(bo.post("/samples/{oak}/widths", widths_body([5]))) == "409 wrong_status"
+    expect refusal(correct(bo, sent, wood.tree(2, 0, 4_900))) == "400 bad_series"
+    expect correct(bo, sent, []).status() == 400
+    expect lead.get("/samples/{oak}").json_at("stretch") == sent.json_at("stretch")
+  })
+}
+
+test "a stretch is queued by the years that its sample matched, and not by the estimate" {
+  with_server(() => {
+    lead = lead_with_reference()
+    oak = register(lead, "oak", Years { first: 1000, last: 1199 })
+    _ = register(lead, "elm", Years { first: 1650, last: 1849 })
+    _ = register(lead, "ash")
+    _ = measure(hire(lead, "ann"), oak, wood.overlooking(wood.tree(1, 1750, 200), 90))
+    queue = lead.get("/queue")
+    expect [0, 1, 2].map(at => queue.text_at("samples.{at}.label")) == ["elm", "oak", "ash"]
   })
 }

@@ -20,11 +20,13 @@ pub fn add_routes(edit router: http.Router<Text>) {
 // come first, those with no estimate last, and equals in the order that they were registered.
 fn ranked(state: State, coverage: Coverage, technician: Str, now: Moment) -> List<Text> {
   var open = List<(Int, Text)>()
-  for row in state.samples.all_with_key(it => it.status, Status.unmeasured.name) {
-    sample = row.value()
-    if not sample.is_open_to(technician, now) { continue }
-    need = if sample.likely_years() is some(years) { coverage.need(years) } else { 0 }
-    open.push((-need, row.key()))
+  for status in [Status.unmeasured, Status.reexamine] {
+    for row in state.samples.all_with_key(it => it.status, status.name) {
+      sample = row.value()
+      if not sample.is_open_to(technician, now) { continue }
+      need = if sample.likely_years() is some(years) { coverage.need(years) } else { 0 }
+      open.push((-need, row.key()))
+    }
   }
 
   open.sorted().map(((_, id)) => id)

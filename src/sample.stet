@@ -41,9 +41,20 @@ pub fn Sample.is_held_by_other(self, technician: Str, now: Moment) -> Bool {
   @lease is some(lease) and lease.technician != technician and now < lease.until
 }
 
+pub fn Sample.is_held_by_its_measurer(self) -> Bool {
+  @stage is :measured(scored)
+    and @lease is some(lease)
+    and lease.technician == scored.measurement.by
+}
+
 // Whether the sample has work that this technician could take on now.
 pub fn Sample.is_open_to(self, technician: Str, now: Moment) -> Bool {
-  not @is_held_by_other(technician, now) and @stage is :unmeasured
+  if @is_held_by_other(technician, now) { return false }
+  match @stage {
+    :unmeasured => true
+    :measured(scored) => scored.finding is :reexamine(_) and scored.measurement.by != technician
+    :accepted(_) => false
+  }
 }
 
 // Gives the sample to a technician, or renews their claim. Returns false if it isn't open to them.
@@ -53,10 +64,25 @@ pub fn Sample.lend_to(edit self, technician: Str, now: Moment) -> Bool {
     @lease is some(current) and current.technician == lease.technician
   }
 
+  // Nobody checks their own work.
+  claim if result and @stage is :measured(scored) {
+    @lease is some(current) and current.technician != scored.measurement.by
+  }
+
   if not @is_open_to(technician, now) { return false }
   @lease = Lease { technician, until: now + lease_time }
   true
 }
 
-// The years that work on this sample would probably add to the reference.
-pub fn Sample.likely_years(self) -> Years? { @estimate }
+// The years that work on this sample would probably add to the reference. Once part of it has
+// matched, that's a better guide than the estimate.
+pub fn Sample.likely_years(self) -> Years? {
+  if @stage is :measured(scored)
+      and scored.finding is :reexamine(found)
+      and (found.before else found.after) is some(first_year)
+      and Series.dated(first_year, scored.measurement.widths, rings.latest_year) is some(series) {
+    return series.years()
+  }
+
+  @estimate
+}

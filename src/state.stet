@@ -92,6 +92,12 @@ pub State is saved_state.Stored {
     })
 
     tx.guard_rule("only its holder or the lead changes a claimed sample", claims_are_respected)
+
+    second_is_another = samples.all_changes(before.samples, (_, _, later) => {
+      not (later is some(sample) and sample.is_held_by_its_measurer())
+    })
+
+    tx.guard_rule("nobody checks their own work", second_is_another)
   }
 }
 

@@ -1,5 +1,7 @@
 // These tests break each rule in `State.rules` on purpose. The routes never do, so nothing else
 // would notice if a rule were weakened or removed.
+import ./measurement { Measurement, Scored }
+import ./reference { Reference }
 import ./rings { Widths, Year }
 import ./sample { Acceptance, Lease }
 
@@ -59,4 +61,16 @@ test "only its holder or the lead changes a claimed sample" {
   expect is_allowed(technician, held_by("bo", 0s), held_by("ann", 1h))
   expect is_allowed(technician, held_by("ann", 1h), Sample { label: "oak" })
   expect is_allowed(lead_role, held_by("bo", 1h), Sample { label: "oak" })
+}
+
+fn measured(by: Str, widths: Widths, reference: Reference = Reference([])) -> Sample {
+  Sample { label: "oak", stage: :measured(Scored("s", Measurement(by, widths), reference, 2027)) }
+}
+
+test "nobody checks their own work" {
+  for (by, expected) in [("ann", false), ("bo", true)] {
+    free = measured(by, [5, 6])
+    expect is_allowed(technician, free, Sample { ..free, lease: held_by("ann", 1h).lease })
+      == expected
+  }
 }
