@@ -65,3 +65,7 @@ pub fn true_rings(sent: Reply, tree: Widths) -> List<Width?> {
   end = sent.int_at("stretch.last_ring") + sent.int_at("stretch.rings_missing")
   tree[sent.int_at("stretch.first_ring") - 1..end]
 }
+
+pub fn accept_as(client: TestClient, id: Str, first_year: Int) -> Reply {
+  client.post("/samples/{id}/accept", json.object().put("first_year", first_year).finish())
+}

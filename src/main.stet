@@ -12,6 +12,7 @@ import ./accounts
 import ./catalog
 import ./measuring
 import ./queue
+import ./review
 import ./state { database, lead_role }
 
 fn add_routes(edit router: http.Router<Text>) {
@@ -19,6 +20,7 @@ fn add_routes(edit router: http.Router<Text>) {
   catalog.add_routes(edit router)
   queue.add_routes(edit router)
   measuring.add_routes(edit router)
+  review.add_routes(edit router)
   router.health("/healthz", () => true)
 }
 

@@ -41,13 +41,19 @@ fn Measurement.needs_second_look(self, stretch: Stretch) -> Bool {
 pub type Finding = reexamine(Break) | undated(Reason) | proposed(Proposal)
 
 // Only `new` can make one, so a finding can't be attached to widths that didn't earn it.
-pub type Scored { pub readonly measurement: Measurement, pub readonly finding: Finding }
+pub type Scored {
+  pub readonly measurement: Measurement,
+  pub readonly finding: Finding,
+  pub readonly reference_version: Int,
+}
+
 pub Scored is store.Row, Equal
 
 pub fn Scored.new(
   sample: Str,
   measurement: Measurement,
   reference: Reference,
+  reference_version: Int,
   this_year: Year,
 ) -> Scored {
   proved require every source in reference.samples { source != sample }
@@ -65,5 +71,5 @@ pub fn Scored.new(
     }
   }
 
-  Scored { measurement, finding }
+  Scored { measurement, finding, reference_version }
 }

@@ -45,7 +45,7 @@ fn submit_correction(
 
 fn corrected_measurement(sample: Sample, technician: Str, correction: Correction) -> Measurement {
   check_holder(sample, technician)
-  :measured(Scored { measurement, finding: :reexamine(found) }) = sample.stage
+  :measured(Scored { measurement, finding: :reexamine(found), .. }) = sample.stage
     else fail error.conflict("that sample has no stretch to correct", code: "wrong_status")
 
   if correction.first_ring != found.stretch.start + 1 or correction.last_ring != found.stretch.end {

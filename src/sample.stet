@@ -37,6 +37,15 @@ pub fn Sample.status(self) -> Status {
   }
 }
 
+// The series that's proposed or accepted.
+pub fn Sample.dated_series(self) -> Series? {
+  match @stage {
+    :measured(Scored { finding: :proposed(proposal), .. }) => proposal.series
+    :accepted(acceptance) => acceptance.series
+    :unmeasured | :measured(_) => none
+  }
+}
+
 pub fn Sample.is_held_by_other(self, technician: Str, now: Moment) -> Bool {
   @lease is some(lease) and lease.technician != technician and now < lease.until
 }

@@ -28,6 +28,9 @@ pub SampleIndexes is store.Indexes<Text, Sample> {
 
 pub type State {
   pub samples: store.Table<Text, Sample, store.InMemory, SampleIndexes> = store.Table(),
+
+  // This goes up whenever a series enters or leaves the reference.
+  pub readonly reference_version: Int = 0,
 }
 
 pub State is store.Tables
@@ -71,8 +74,13 @@ pub fn State.sources_for(self, id: Str) -> List<Source> {
 pub State is saved_state.Stored {
   keeps_members = true
 
+  fn add_to_change(before: State, edit after: State, edit _tx: Tx) {
+    if not after.has_reference_of(before) { after.reference_version += 1 }
+  }
+
   fn rules(before: State, after: State, edit tx: Tx) {
-    State { samples } = after  // A new table won't compile until it's listed here.
+    // A new table won't compile until it's listed here.
+    State { samples, reference_version: _ } = after
     is_lead = tx.role >= lead_role
 
     lead_keeps_catalog = samples.all_changes(before.samples, (_, earlier, later) => {
@@ -81,11 +89,20 @@ pub State is saved_state.Stored {
 
     tx.guard_rule("only the lead adds, removes or describes a sample", lead_keeps_catalog)
 
-    lead_accepts = samples.all_changes(before.samples, (_, earlier, later) => {
-      is_lead or accepted_series(earlier) == accepted_series(later)
+    tx.guard_rule("only the lead changes the reference", is_lead or after.has_reference_of(before))
+
+    // A row that's new and accepted is an anchor.
+    as_proposed = samples.all_changes(before.samples, (_, earlier, later) => {
+      if earlier is some(sample) and accepted_series(later) is some(series) {
+        sample.dated_series() == some(series)
+      } else {
+        true
+      }
     })
 
-    tx.guard_rule("only the lead changes what's in the reference", lead_accepts)
+    kept_as_proposed =
+      tx.keeps_rule("a series is accepted as proposed, and never edited", as_proposed)
+    proved require kept_as_proposed
 
     claims_are_respected = samples.all_old_rows(before.samples, sample => {
       is_lead or not sample.is_held_by_other(tx.user_id, tx.now)
@@ -103,4 +120,10 @@ pub State is saved_state.Stored {
 
 fn accepted_series(row: Sample?) -> Series? {
   if row is some(sample) and sample.stage is :accepted(it) { it.series } else { none }
+}
+
+fn State.has_reference_of(self, before: State) -> Bool {
+  @samples.all_changes(before.samples, (_, earlier, later) => {
+    accepted_series(earlier) == accepted_series(later)
+  })
 }

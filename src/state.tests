@@ -3,6 +3,7 @@
 import ./measurement { Measurement, Scored }
 import ./reference { Reference }
 import ./rings { Widths, Year }
+import ./wood
 import ./sample { Acceptance, Lease }
 
 // Returns whether the rules let someone with this role change a sample's row in this way.
@@ -35,11 +36,9 @@ fn accepted(first_year: Year, take widths: Widths) -> Sample {
   }
 }
 
-test "only the lead changes what's in the reference" {
+test "only the lead changes the reference" {
   (inside, outside) = (accepted(1900, [5, 6]), Sample { label: "oak" })
-  expect not is_allowed(technician, outside, inside)
   expect not is_allowed(technician, inside, outside)
-  expect not is_allowed(technician, inside, accepted(1901, [5, 6]))
   expect is_allowed(lead_role, none, inside)
 }
 
@@ -64,7 +63,10 @@ test "only its holder or the lead changes a claimed sample" {
 }
 
 fn measured(by: Str, widths: Widths, reference: Reference = Reference([])) -> Sample {
-  Sample { label: "oak", stage: :measured(Scored("s", Measurement(by, widths), reference, 2027)) }
+  Sample {
+    label: "oak",
+    stage: :measured(Scored("s", Measurement(by, widths), reference, 0, 2027)),
+  }
 }
 
 test "nobody checks their own work" {
@@ -73,4 +75,18 @@ test "nobody checks their own work" {
     expect is_allowed(technician, free, Sample { ..free, lease: held_by("ann", 1h).lease })
       == expected
   }
+}
+
+test "a series is accepted as proposed, by the lead, and never edited" {
+  widths = wood.tree(1, 1800, 100)
+  proposed = measured("bo", widths, wood.forest(1750, 200))
+  expect is_allowed(lead_role, proposed, accepted(1800, widths))
+  expect not is_allowed(technician, proposed, accepted(1800, widths))
+
+  role = each(technician, lead_role)
+  expect not is_allowed(role, proposed, accepted(1801, widths))
+  expect not is_allowed(role, proposed, accepted(1800, wood.overlooking(widths, 50)))
+  expect not is_allowed(role, measured("bo", widths), accepted(1800, widths))
+  expect not is_allowed(role, Sample { label: "oak" }, accepted(1800, widths))
+  expect not is_allowed(role, accepted(1800, widths), accepted(1801, widths))
 }

@@ -2,7 +2,7 @@
 import json { Json }
 import ./alignment { Fit, Ranking }
 import ./breaks { Break }
-import ./dating { Reason }
+import ./dating { Reason, Report }
 import ./rings { Entry, Width, Widths, Years }
 import ./sample { Sample, Status }
 
@@ -98,4 +98,33 @@ pub fn detail(id: Str, sample: Sample) -> SampleView {
   }
 
   view
+}
+
+pub type Outcome = dated | broken | undated
+pub data WindowView { first_ring: Int, last_ring: Int, fit: RankingView? }
+
+pub data ReportView {
+  verdict: Outcome,
+  reason: Reason?,
+  breaks: List<StretchView>,
+  whole: RankingView?,
+  windows: List<WindowView>,
+}
+
+pub ReportView is Json
+
+pub fn of_report(report: Report, widths: Widths) -> ReportView {
+  (verdict, reason, breaks): (Outcome, Reason?, List<StretchView>) = match report.verdict {
+    :dated(_) => (:dated, none, [])
+    :broken(found) => (:broken, none, found.map(it => of_break(it, widths)))
+    :undated(why) => (:undated, why, [])
+  }
+
+  windows = report.windows.map(window => WindowView {
+    first_ring: window.rings.start + 1,
+    last_ring: window.rings.end,
+    fit: window.ranking.map(it => of_ranking(it)),
+  })
+
+  ReportView { verdict, reason, breaks, whole: report.whole.map(it => of_ranking(it)), windows }
 }

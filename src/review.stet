@@ -1,0 +1,103 @@
+// The routes by which the lead scientist decides what's in the reference.
+import error
+import json { Json }
+import server/http { Request, Response, SignedIn, Staff }
+import server/verbs { Verbs }
+import ./dating { Proposal }
+import ./measurement { Measurement, Scored }
+import ./reference { Reference }
+import ./rings { Year }
+import ./sample { Acceptance, Sample }
+import ./scoring
+import ./state { database }
+import ./views { ReportView }
+
+pub fn add_routes(edit router: http.Router<Text>) {
+  router.read("GET /samples/:id/alignment", show_alignment)
+  router.write("POST /samples/:id/accept", accept)
+  router.write("POST /samples/:id/withdraw", withdraw)
+  router.write("POST /samples/:id/remeasure", remeasure)
+}
+
+fn wrong_status(why: error.Sentence) -> error.Error { error.conflict(why, code: "wrong_status") }
+
+// Scores the sample afresh, window by window. For an accepted one, that tests it against the rest.
+fn show_alignment(_: SignedIn<Text>, request: Request, id: Str) -> ReportView {
+  this_year = rings.year_of(Clock.now())
+  database.read(request, state => {
+    widths = match state.sample(id).stage {
+      :unmeasured => fail wrong_status("that sample has no widths yet")
+      :measured(scored) => scored.measurement.widths
+      :accepted(acceptance) => acceptance.series.widths
+    }
+
+    views.of_report(dating.assess(id, widths, Reference(state.sources_for(id)), this_year), widths)
+  })
+}
+
+// The lead names the date that they saw, in case the proposal has changed since.
+data Agreed is Json { first_year: Year }
+
+// The reference may have changed since the proposal too, so the sample is scored again.
+fn accept(lead: Staff<Text>, request: Request, id: Str, agreed: Agreed) -> Response {
+  prepared = scoring.prepare(request, id, sample => proposal_of(sample).0)
+  database.write(request, lead, (state, tx) => {
+    var sample = state.sample(id)
+    (measurement, proposal) = proposal_of(sample)
+    fresh = scoring.confirm(prepared, measurement)
+    if fresh.reference_version != state.reference_version {
+      fail error.conflict("the reference has just changed, so try again", code: "try_again")
+    }
+
+    still_holds = fresh.finding is :proposed(now) and now.series == proposal.series
+    if not still_holds or proposal.series.first_year != agreed.first_year {
+      fail error.conflict("the reference doesn't give it that date", code: "proposal_changed")
+    }
+
+    sample.stage = :accepted(Acceptance {
+      series: proposal.series,
+      measured_by: measurement.by,
+      accepted_by: tx.user_id,
+    })
+
+    state.samples.put(id, sample)
+    http.json_of(200, views.detail(id, sample))
+  })
+}
+
+fn proposal_of(sample: Sample) -> (Measurement, Proposal) {
+  :measured(Scored { measurement, finding: :proposed(proposal), .. }) =
+    sample.stage else fail wrong_status("that sample has no proposed dates")
+  (measurement, proposal)
+}
+
+// Takes a series out of the reference. Its widths are kept, and scored like a new submission's.
+fn withdraw(lead: Staff<Text>, request: Request, id: Str) -> Response {
+  prepared = scoring.prepare(request, id, accepted_measurement)
+  database.write(request, lead, (state, _) => {
+    var sample = state.sample(id)
+    sample.stage = :measured(scoring.confirm(prepared, accepted_measurement(sample)))
+    state.samples.put(id, sample)
+    http.json_of(200, views.summary(id, sample))
+  })
+}
+
+fn accepted_measurement(sample: Sample) -> Measurement {
+  :accepted(acceptance) = sample.stage else fail wrong_status("that sample isn't accepted")
+  Measurement(acceptance.measured_by, acceptance.series.widths)
+}
+
+// Discards the widths and any claim, and queues the sample again. That's how to reject a proposal.
+fn remeasure(lead: Staff<Text>, request: Request, id: Str) -> Response {
+  database.write(request, lead, (state, _) => {
+    var sample = state.sample(id)
+    if sample.stage is not :measured(_) {
+      fail wrong_status("that sample is unmeasured or accepted")
+    }
+
+    sample.stage = :unmeasured
+    sample.lease = none
+    state.samples.put(id, sample)
+    http.json_of(200, views.summary(id, sample))
+  })
+}
