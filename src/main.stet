@@ -12,6 +12,7 @@ import ./accounts
 import ./catalog
 import ./measuring
 import ./queue
+import ./rescoring
 import ./review
 import ./state { database, lead_role }
 
@@ -21,6 +22,7 @@ fn add_routes(edit router: http.Router<Text>) {
   queue.add_routes(edit router)
   measuring.add_routes(edit router)
   review.add_routes(edit router)
+  rescoring.add_to(edit router)
   router.health("/healthz", () => true)
 }
 

@@ -46,6 +46,12 @@ pub fn Sample.dated_series(self) -> Series? {
   }
 }
 
+// The score, if it should follow the reference as that changes. A stretch that was sent back stays
+// as it is, since a technician may be looking at it.
+pub fn Sample.rescorable(self) -> Scored? {
+  if @stage is :measured(scored) and scored.finding is not :reexamine(_) { scored } else { none }
+}
+
 pub fn Sample.is_held_by_other(self, technician: Str, now: Moment) -> Bool {
   @lease is some(lease) and lease.technician != technician and now < lease.until
 }

@@ -1,6 +1,7 @@
 // The stored data, and the rules that every change to it has to pass.
 import error
 import unicode
+import server/jobs
 import server/saved_state { Tx }
 import server/store
 import ./coverage { Coverage }
@@ -15,6 +16,7 @@ pub data SampleIndexes {
   label: store.Index<Text>,
   status: store.Index<Text>,
   holder: store.Index<Text>,
+  scored_against: store.Index<Int>,
 }
 
 pub SampleIndexes is store.Indexes<Text, Sample> {
@@ -23,6 +25,7 @@ pub SampleIndexes is store.Indexes<Text, Sample> {
     @label.add_unique(unicode.name_key(sample.label))
     @status.add(sample.status().name)
     if sample.lease is some(lease) { @holder.add_unique(lease.technician) }
+    if sample.rescorable() is some(scored) { @scored_against.add(scored.reference_version) }
   }
 }
 
@@ -30,7 +33,7 @@ pub type State {
   pub samples: store.Table<Text, Sample, store.InMemory, SampleIndexes> = store.Table(),
 
   // This goes up whenever a series enters or leaves the reference.
-  pub readonly reference_version: Int = 0,
+  pub reference_version: Int = 0,
 }
 
 pub State is store.Tables
@@ -71,11 +74,24 @@ pub fn State.sources_for(self, id: Str) -> List<Source> {
   sources
 }
 
+// The sample whose score is the furthest out of date, if any is.
+pub fn State.next_to_rescore(self) -> Text? {
+  @samples.all_by(it => it.scored_against).before(@reference_version).limit(1).keys().first()
+}
+
+// A job here has no owner or value of its own. It stands for rescoring whichever sample is next.
+pub data Rescorings {}
+pub Rescorings is jobs.Queue { name = "rescorings" }
+
 pub State is saved_state.Stored {
   keeps_members = true
+  keeps_jobs = true
 
-  fn add_to_change(before: State, edit after: State, edit _tx: Tx) {
+  fn add_to_change(before: State, edit after: State, edit tx: Tx) {
     if not after.has_reference_of(before) { after.reference_version += 1 }
+    if after.next_to_rescore() is not none and Rescorings {}.count_for(tx, "") == 0 {
+      Rescorings {}.add(edit tx, "", "")
+    }
   }
 
   fn rules(before: State, after: State, edit tx: Tx) {

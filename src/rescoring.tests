@@ -1,0 +1,83 @@
+import tasks
+import server/scenarios { TestClient, becomes_true, wait }
+import ./lab {
+  accept_as, anchor, hire, lead_with_reference, measure, register, widths_body, with_server,
+}
+import ./measurement { Measurement }
+import ./rings { Series }
+import ./sample { Acceptance, Sample, Stage }
+import ./wood
+
+with scenarios
+
+fn status_of(client: TestClient, id: Str) -> Text { client.get("/samples/{id}").text_at("status") }
+
+test "undated samples are dated when the reference reaches them, and not once it's withdrawn" {
+  with_server(() => {
+    lead = lead_with_reference()
+    ann = hire(lead, "ann")
+    (sound, broken, bridge) = (register(lead, "a"), register(lead, "b"), register(lead, "c"))
+    _ = measure(ann, sound, wood.tree(1, 1520, 150))
+    _ = measure(ann, broken, wood.overlooking(wood.tree(2, 1500, 190), 90))
+    _ = measure(ann, bridge, wood.tree(3, 1500, 300))
+    expect status_of(lead, sound) == "undated" and status_of(lead, broken) == "undated"
+
+    expect accept_as(lead, bridge, 1500).status() == 200
+    wait(5s)
+    expect lead.get("/samples/{sound}").int_at("years.first") == 1520
+    expect status_of(lead, broken) == "reexamine"
+
+    expect lead.post("/samples/{bridge}/withdraw", "").status() == 200
+    wait(5s)
+    expect status_of(lead, sound) == "undated" and status_of(lead, bridge) == "proposed"
+  })
+}
+
+test "widths that arrive while the reference changes end up scored against the new one" {
+  with_server(() => {
+    lead = lead_with_reference()
+    (ann, oak) = (hire(lead, "ann"), register(lead, "oak"))
+    expect ann.post("/claims", "").status() == 200
+    _ = simulate(only: [], () => tasks.map_index(2, at => {
+      if at == 0 {
+        expect ann.post("/samples/{oak}/widths", widths_body(wood.tree(1, 1500, 100))).status()
+          == 200
+      } else {
+        _ = anchor(lead, "older", 1480, wood.tree(2, 1480, 150))
+      }
+    }))
+
+    expect becomes_true(5s, () => status_of(lead, oak) == "proposed")
+  })
+}
+
+test "a late score doesn't undo what happened to the sample meanwhile" {
+  widths = wood.tree(1, 1800, 100)
+  late = scoring.score(State {}, "s", Measurement("ann", widths), Moment.epoch())
+  series = Series { first_year: 1800, widths }
+  stage: Stage = each(
+    :unmeasured,
+    :measured(scoring.score(State {}, "s", Measurement("bo", [5, 6]), Moment.epoch())),
+    :accepted(Acceptance { series, measured_by: "ann", accepted_by: "lead" }),
+  )
+
+  var state = State {}, tx = saved_state.fake_tx("", Moment.epoch())
+  state.samples.put("s", Sample { label: "oak", stage })
+  save(edit state, edit tx, "", Rescored { id: "s", scored: late })
+  expect state.sample("s").stage == stage
+}
+
+test "rescoring goes on to the next sample after one is taken from under it" {
+  with_server(() => {
+    lead = lead_with_reference()
+    (ann, oak, elm) = (hire(lead, "ann"), register(lead, "oak"), register(lead, "elm"))
+    for id in [oak, elm] { _ = measure(ann, id, wood.tree(1, 1500, 100)) }
+    simulate(only: [], () => {
+      _ = anchor(lead, "older", 1480, wood.tree(2, 1480, 150))
+      expect lead.post("/samples/{oak}/remeasure", "").status() == 200
+      wait(5s)
+    })
+
+    expect status_of(lead, oak) == "unmeasured" and status_of(lead, elm) == "proposed"
+  })
+}
