@@ -5,10 +5,8 @@ import ./pattern
 import ./reference { Reference }
 import ./rings { Series, Stretch, Widths, Year }
 
-// Scores are t-values in hundredths. A window needs less than a date does, since all that it can
-// lead to is a second look.
+// Scores are t-values in hundredths.
 const min_score_to_date = 600
-const min_score_to_follow = 550
 
 // Rings between two mistakes may be too few for a window of their own, so alignments this many
 // years from a window's are followed too.
@@ -46,7 +44,8 @@ pub fn assess(sample: Str, widths: Widths, reference: Reference, this_year: Year
     Window { rings, ranking: alignment.rank(alignment.slide(values, rings, reference)) }
   })
 
-  first_years = worth_following(windows.map(window => window.ranking) + [whole])
+  positions_tried = (windows.size + 1) * (reference.pattern.size + widths.size)
+  first_years = worth_following(whole, windows, beyond_chance(positions_tried))
   runs = breaks.trace(values, reference, first_years)
   verdict = if runs.size > 1 {
     Verdict.broken(breaks.between(runs, values, reference))
@@ -57,10 +56,19 @@ pub fn assess(sample: Str, widths: Widths, reference: Reference, this_year: Year
   Report { verdict, whole, windows }
 }
 
-fn worth_following(rankings: [Ranking?]) -> List<Int> {
+// The more positions are tried, the better the best accidental match is. Unrelated wood reaches
+// this score about once in a hundred samples: a t-value of 5.3 for 10,000 positions, and 6.7 for a
+// million.
+fn beyond_chance(positions_tried: Int) -> F64 { 250.0 + 70.0 * F64(positions_tried).log10() }
+
+fn worth_following(whole: Ranking?, windows: [Window], min_window_score: F64) -> List<Int> {
+  var strong =
+    windows.filter_map(it => it.ranking).filter(it => F64(it.best.score) >= min_window_score)
+  if whole is some(ranking) and ranking.best.score >= min_score_to_date { strong.push(ranking) }
+
   var first_years = Set<Int>()
-  for ranking in rankings.filter_map(it => it) {
-    if ranking.best.score < min_score_to_follow or ranking.is_nearly_tied() { continue }
+  for ranking in strong {
+    if ranking.is_nearly_tied() { continue }
     for shift in -drift..=drift { first_years.add(ranking.best.first_year + shift) }
   }
 

@@ -114,3 +114,16 @@ test "of 100 trees that lack a middle ring, none is dated, and most get a short 
   expect total.wrong == 0 and total.found >= 80 and total.astray <= 2
   expect total.rings_sent <= 30 * total.found
 }
+
+test "among millions of positions, a window that matches by chance sends nothing back" {
+  set_time_limit(120s)
+  reference = Reference([-15_000, -10_000, -5_000].map(first_year => {
+    wood.source("from {first_year}", Year(first_year), wood.tree(-first_year, first_year, 5_000))
+  }))
+
+  seed = each(0..4)
+  expect verdict_on(wood.tree(seed, -9_000, 3_000, signal: 0.0), reference) == :undated(:weak)
+
+  // Most of this one's rings are older than the reference, so nothing there holds them in place.
+  expect verdict_on(wood.tree(seed, -17_800, 3_000), reference).first_year() == -17_800
+}

@@ -1,12 +1,22 @@
 // Checks the built server, for what a simulation can't show: real sockets, files and speed.
 import exec
 import json { Json }
+import random
 import settings
+import tasks
 import web
 
 data Login is Json { name: Text, password: Text }
 data Session is Json { token: Text }
-data Sample is Json { id: Text }
+data Anchor is Json { label: Text, first_year: Int, widths: List<Int> }
+data Reported is Json { widths: List<Int> }
+data Correction is Json { first_ring: Int, last_ring: Int, widths: List<Int> }
+data Stretch { first_ring: Int, last_ring: Int }
+data Entry { year: Int, width: Int }
+data Sample is Json { id: Text, status: Text, stretch: Stretch?, entries: List<Entry> = [] }
+data Report is Json { verdict: Text }
+
+const max_rings = 5_000
 
 const lead_name: Literal = "lead"
 const lead_password: Literal = "a long password"
@@ -29,15 +39,77 @@ fn start() -> exec.Child {
   server
 }
 
+fn log_in(url: Url, name: Str, password: Str) -> web.Client {
+  var api = web.Client { site: web.site(url), timeout: 60s }
+  token = api.post_json<Session>("/login", json.encode(Login { name, password })).token
+  api.auth = web.bearer_from_secret(copy token, url)
+  api
+}
+
+// A tree's widths follow each year's weather, with some noise of its own.
+fn tree(seed: u64, first_year: Int, rings: Int) -> List<Int> {
+  var noise = random.new(seed)
+  List.filled_by(rings, age => {
+    var weather = random.new(u64(100_000 + first_year + age))
+    40_000 + weather.below(40_000) + noise.below(20_000)
+  })
+}
+
+fn check(holds: Bool, what: Literal) {
+  if not holds { panic("expected that {what}") }
+}
+
+// Takes the longest sample through every step, against a reference of all the years allowed.
 fn main() {
   url = settings.url("URL") else panic("URL isn't set")
-  var api = web.Client { site: web.site(url) }, server = start()
-  token = api.post_json<Session>("/login", json.encode(Login {
-    name: lead_name,
-    password: lead_password,
-  })).token
+  var server = start()
+  lead = log_in(url, lead_name, lead_password)
+  _ = lead.post("/technicians", :json(json.encode(Login {
+    name: "ann",
+    password: "ann's password",
+  })))
 
-  api.auth = web.bearer_from_secret(copy token, url)
-  _ = api.post_json<Sample>("/samples", `{"label":"oak"}`)
-  if exec.stop(server, :term, 10s) is not :exited(0) { panic("the server didn't stop cleanly") }
+  ann = log_in(url, "ann", "ann's password")
+
+  var anchors = List<Text>()
+  for at, first_year in [-20_000, -16_000, -12_000, -8_000, -4_000, -2_975] {
+    widths = tree(u64(at), first_year, max_rings)
+    body = json.encode(Anchor { label: "{at}", first_year, widths })
+    anchors.push(lead.post_json<Sample>("/anchors", body).id)
+  }
+
+  (first_year, overlooked) = (-9_000, 3_000)
+  widths = tree(99, first_year, max_rings)
+  id = lead.post_json<Sample>("/samples", `{"label":"bristlecone"}`).id
+  check(ann.post_json<Sample>("/claims", "\{}").id == id, "the sample is claimed")
+  reported = Reported { widths: widths[..overlooked] + widths[overlooked + 1..] }
+  sent = ann.post_json<Sample>("/samples/{id}/widths", json.encode(reported))
+  Stretch { first_ring, last_ring } = sent.stretch else panic("nothing was sent back")
+  check(first_ring <= overlooked < last_ring < first_ring + 40, "a short stretch has the ring")
+
+  _ = lead.post_json<Sample>("/claims", "\{}")
+  correction = Correction { first_ring, last_ring, widths: widths[first_ring - 1..last_ring + 1] }
+  mended = lead.post_json<Sample>("/samples/{id}/correction", json.encode(correction))
+  check(mended.status == "proposed", "the mended series is proposed")
+  _ = lead.post_json<Sample>("/samples/{id}/accept", `{"first_year":-9000}`)
+
+  _ = exec.stop(server, :kill, 0s)
+  server = start()
+  expected = List.filled_by(max_rings, at => Entry { year: first_year + at, width: widths[at] })
+  check(ann.get_json<Sample>("/samples/{id}").entries == expected, "each year's ring is on disk")
+  check(ann.get_json<Report>("/samples/{id}/alignment").verdict == "dated", "it still matches")
+  _ = lead.post_json<Sample>("/samples/{id}/withdraw", "\{}")
+
+  // With the anchors that it lies on gone, the background job takes its proposal away.
+  for anchor in anchors[2..4] {
+    _ = lead.post_json<Sample>("/samples/{anchor}/withdraw", "\{}")
+  }
+
+  deadline = Clock.monotonic() + 120s
+  while lead.get_json<Sample>("/samples/{id}").status != "undated" {
+    check(Clock.monotonic() < deadline, "the sample is scored again")
+    _ = tasks.sleep(200ms)
+  }
+
+  check(exec.stop(server, :term, 30s) is :exited(0), "the server stops cleanly")
 }
