@@ -59,7 +59,10 @@ pub fn Scored.new(
   proved require every source in reference.samples { source != sample }
   claim result.measurement == measurement
   claim if result.finding is :proposed(proposal) {
-    proposal.series.widths == measurement.widths and proposal.ranking.best.score >= 600
+    proposal.series.widths == measurement.widths
+      and proposal.ranking.best.score >= 600
+      and dating.assess(sample, measurement.widths, reference, this_year).verdict
+        == :dated(proposal)
   }
 
   finding: Finding = match dating.assess(sample, measurement.widths, reference, this_year).verdict {
