@@ -10,12 +10,34 @@
   that. A dendrochronologist should confirm these for the lab's species.
 - **What is "itself"?** A sample is one label. Two cores from one tree, or one core registered under
   two labels, count as different samples, and are scored against each other.
+- **Should rings that can't be checked be accepted?** The reference only grows through rings that
+  overhang it, and nothing can test those, so they're accepted with the rest. A proposal's `overlap`
+  says how many were compared. README.md has how often a mistake near an end is missed.
+- **May the lead overrule the match?** Not for now. A break that a second technician can't explain
+  stays undated. The lead can have it measured again, or withdraw the series that's at fault.
 
 ## What must always hold
 1. My sample is never scored against a reference that includes it.
-2. A weak or nearly tied match never gets a date, and nor does one that jumps.
+2. A weak or nearly tied match never gets a date, and nor does one that is seen to jump.
 3. An accepted series has exactly one entry for each consecutive year, with missing rings marked.
 4. Nothing is in the reference unless the lead scientist accepted it, with the dates that they saw.
 5. Nobody is asked to check a sample that they measured first, and a check changes only the rings
    that were sent back.
 6. Two technicians never hold the same sample, and widths that were acknowledged survive a crash.
+
+## Other rules
+- It serves one lab: every member sees every sample. The lead may also work as a technician.
+- Labels are unique, ignoring case, and have 1 to 80 characters.
+- A series can't begin or end with a missing ring, or end after the current year.
+- A missing ring is left out of scoring, and doesn't count as support for its year.
+- The queue rates a sample by the mean of 1 / (1 + the number of series) over its likely years. Those
+  are the years that it matched if it was sent back, and otherwise the lead's estimate. Samples with
+  neither come last, and equals go oldest first.
+- A member holds one claim. Claiming again renews it. After 24 hours someone else may take it over,
+  and until they do, its holder can still submit.
+- A sample's breaks are sent back one at a time, from the pith outward. A stretch isn't sent if half
+  of it or more has been reexamined already.
+- When the reference changes, undated and proposed samples are scored again in the background. A
+  stretch that was sent back stays as it is, and accepted series stay accepted.
+- Accepting scores the sample once more, and is refused unless that gives the same dates.
+- A withdrawn series forgets its dates, even an anchor's, and which of its rings were reexamined.
