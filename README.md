@@ -98,16 +98,23 @@ Only tested: that routes pass the right sample and stretch to the above, the ord
 rescoring, access to routes, simultaneous requests, and surviving crashes and disk failures.
 
 Matching is statistical, and has been measured only on simulated trees. This is how 1,000 trees of
-150 rings fared against a 2,000-year reference that they correlate with at about 0.6:
+150 rings fared against a 2,000-year reference that they correlate with at about 0.6. A test fails if
+any row gets worse.
 
-| Trees | Proposed | Sent back | Undated |
-|-|-|-|-|
-| Sound | 979, all rightly | 17 | 4 |
-| Unrelated | 0 | 13 | 987 |
-| A ring overlooked in the middle | 0 | 841, of which 838 had it in a stretch of about 25 | 159 |
-| A ring overlooked 30 from the pith | 30 | 920 | 50 |
-| A ring overlooked 10 from the pith | 474 | 497 | 29 |
+| Trees | Proposed rightly | Proposed wrongly | The mistake sent back | Only other rings sent back | Undated |
+|-|-|-|-|-|-|
+| Sound | 979 | 0 | | 17 | 4 |
+| Unrelated | | 0 | | 13 | 987 |
+| Unrelated, with only 60 rings | | 1 | | 7 | 992 |
+| A ring overlooked in the middle | | 0 | 838 | 3 | 159 |
+| A ring overlooked 30 from the pith | | 30 | 910 | 10 | 50 |
+| A ring overlooked 30 from the bark | | 27 | 907 | 11 | 55 |
+| A ring overlooked 10 from the pith | | 474 | 485 | 12 | 29 |
+| A ring overlooked 10 from the bark | | 470 | 499 | 10 | 21 |
+| A ring counted twice in the middle | | 0 | 790 | 7 | 203 |
+| A ring counted twice 10 from the pith | | 287 | 637 | 43 | 33 |
+| A ring counted twice 10 from the bark | | 303 | 656 | 6 | 35 |
 
 So **a mistake near either end, or in rings that overhang the reference, can go unnoticed,** and the
-rings beyond it are then a year out. Short samples are riskier too: 1 in 1,000 unrelated trees of 60
-rings got a proposal. The longest sample takes about a second against the longest reference.
+rings beyond it are then a year out. One that's found comes back in about 25 rings. The longest
+sample takes about a second against the longest reference.

@@ -69,14 +69,28 @@ data Tally {
   rings_sent: Int = 0,
 }
 
-// Assesses many trees against 2,000 years. Each has a ring overlooked if `slip` gives its place.
-fn tally(trees: Int, ring_count: Int, signal: F64, slip: Int? = none) -> Tally {
+type Mistake = overlooked | counted_twice
+
+// Assesses many trees against 2,000 years. Each has the mistake if `slip` gives its place.
+fn tally(
+  trees: Int,
+  ring_count: Int,
+  signal: F64,
+  slip: Int? = none,
+  mistake: Mistake = :overlooked,
+) -> Tally {
   reference = wood.forest(0, 2_000)
   var total = Tally {}
   for seed in 0..trees {
     first_year = seed * 37 % (2_000 - ring_count)
     var widths = wood.tree(seed, first_year, ring_count, signal)
-    if slip is some(at) { widths = wood.overlooking(widths, at) }
+    if slip is some(at) {
+      widths = match mistake {
+        :overlooked => wood.overlooking(widths, at)
+        :counted_twice => wood.splitting(widths, at)
+      }
+    }
+
     match verdict_on(widths, reference) {
       :dated(proposal) => {
         is_right = signal > 0.0 and slip is none and proposal.series.first_year == first_year
@@ -113,6 +127,41 @@ test "of 100 trees that lack a middle ring, none is dated, and most get a short 
   total = tally(100, 150, 0.4, slip: 75)
   expect total.wrong == 0 and total.found >= 80 and total.astray <= 2
   expect total.rings_sent <= 30 * total.found
+}
+
+// Any change for the worse fails here. After one for the better, update README.md's table too.
+test "1,000 trees of each kind fare no worse than README.md's table says" {
+  set_time_limit(120s)
+  (ring_count, signal, listed) = each(
+    (150, 0.4, Tally { right: 979, astray: 17 }),
+    (150, 0.0, Tally { astray: 13 }),
+    (60, 0.0, Tally { wrong: 1, astray: 7 }),
+  )
+
+  total = tally(1_000, ring_count, signal)
+  expect total.right >= listed.right and total.wrong <= listed.wrong
+  expect total.astray <= listed.astray
+}
+
+test "a mistake is caught as often as README.md's table says, even near the pith or the bark" {
+  set_time_limit(120s)
+  (mistake, at, listed): (Mistake, Int, Tally) = each(
+    (:overlooked, 75, Tally { wrong: 0, found: 838, astray: 3 }),
+    (:overlooked, 30, Tally { wrong: 30, found: 910, astray: 10 }),
+    (:overlooked, 119, Tally { wrong: 27, found: 907, astray: 11 }),
+    (:overlooked, 10, Tally { wrong: 474, found: 485, astray: 12 }),
+    (:overlooked, 139, Tally { wrong: 470, found: 499, astray: 10 }),
+    (:counted_twice, 75, Tally { wrong: 0, found: 790, astray: 7 }),
+    (:counted_twice, 10, Tally { wrong: 287, found: 637, astray: 43 }),
+    (:counted_twice, 139, Tally { wrong: 303, found: 656, astray: 6 }),
+  )
+
+  total = tally(1_000, 150, 0.4, slip: at, mistake: mistake)
+  expect total.wrong <= listed.wrong and total.found >= listed.found
+  expect total.astray <= listed.astray
+
+  // Sending back most of the sample would find every mistake.
+  expect total.rings_sent <= 28 * total.found
 }
 
 test "among millions of positions, a window that matches by chance sends nothing back" {
