@@ -64,6 +64,8 @@ pub fn Sample.is_held_by_its_measurer(self) -> Bool {
 
 // Whether the sample has work that this technician could take on now.
 pub fn Sample.is_open_to(self, technician: Str, now: Moment) -> Bool {
+  claim result == @may_go_to(technician, now)
+
   if @is_held_by_other(technician, now) { return false }
   match @stage {
     :unmeasured => true
@@ -72,8 +74,32 @@ pub fn Sample.is_open_to(self, technician: Str, now: Moment) -> Bool {
   }
 }
 
+// It needs widths, or a check of someone else's. And it's unclaimed, theirs already, or overdue.
+pub spec fn Sample.may_go_to(self, technician: Str, now: Moment) -> Bool {
+  has_work = @stage is :unmeasured
+    or (@stage is :measured(Scored { measurement, finding: :reexamine(_), .. })
+      and measurement.by != technician)
+  is_free = if @lease is some(lease) {
+    lease.technician == technician or lease.until <= now
+  } else {
+    true
+  }
+
+  has_work and is_free
+}
+
 // Gives the sample to a technician, or renews their claim. Returns false if it isn't open to them.
 pub fn Sample.lend_to(edit self, technician: Str, now: Moment) -> Bool {
+  // Anyone who may have it gets it for 24 hours, and nothing else changes.
+  claim result == (old self).may_go_to(technician, now)
+  claim if result {
+    @lease is some(current) and current.technician == technician and current.until == now + 24h
+  } else {
+    @lease == old @lease
+  }
+
+  claim identical(self, Sample { ..old self, lease: @lease })
+
   // Nobody's sample is taken from them early.
   claim if old @lease is some(lease) and now < lease.until {
     @lease is some(current) and current.technician == lease.technician
