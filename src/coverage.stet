@@ -1,33 +1,67 @@
 // How well each year is supported. A year's depth is the number of accepted series that have a
 // measured ring in it.
 import json { Json }
-import ./rings { Series, Years, earliest_year, latest_year }
+import ./rings { Series, Year, Years, earliest_year, latest_year }
 
 // What a year that no series covers is worth. One of depth n is worth this over n + 1.
 const full_need = 1_000_000
 
 // Both lists begin at the earliest Year. `need_before` is a running total, so that rating a sample
 // takes the same time however many years it spans.
-pub type Coverage { depths: List<Int>, need_before: List<Int> }
+pub type Coverage { depths: List<Size>, need_before: List<Int> }
+  claim @depths.size == latest_year - earliest_year + 1 and @need_before.size == @depths.size + 1
+  claim every at in 0..@need_before.size { @need_before[at] == total_need(@depths[..at]) }
+
+spec fn total_need(depths: [Size]) -> Int { depths.sum(depth => 1_000_000 / (depth + 1)) }
+
+pub spec fn Coverage.depth(self, year: Year) -> Int { @depths[year - earliest_year] }
 
 pub fn Coverage.new(accepted: [Series]) -> Coverage {
-  var depths = List.filled(latest_year - earliest_year + 1, 0)
-  for series in accepted {
+  claim every year: Year {
+    result.depth(year) == accepted.count(series => series.supports(year))
+  }
+
+  var depths = List.filled(latest_year - earliest_year + 1, Size(0))
+  for done, series in accepted {
+    invariant every at in 0..depths.size {
+      depths[at] == accepted[..done].count(it => it.supports(earliest_year + at))
+    }
+
+    spec earlier = depths
     for ring, width in series.widths {
+      invariant depths.size == earlier.size and every at in 0..depths.size {
+        year = earliest_year + at
+        depths[at] == earlier[at] + Int(year < series.first_year + ring and series.supports(year))
+      }
+
       if width is not none { depths[series.first_year - earliest_year + ring] += 1 }
     }
   }
 
   var need_before: List<Int> = [0]
-  for at, depth in depths { need_before.push(need_before[at] + full_need / (depth + 1)) }
+  for at, depth in depths {
+    invariant need_before.size == at + 1
+    invariant every i in 0..=at { need_before[i] == total_need(depths[..i]) }
+
+    need_before.push(need_before[at] + full_need / (depth + 1))
+  }
+
   Coverage { depths, need_before }
 }
 
 // How much these years need another series. It's a mean and not a sum, so that a vague estimate
 // doesn't outrank an exact one just by being wide.
 pub fn Coverage.need(self, years: Years) -> Int {
+  claim result == @mean_need(years)
+
   (start, end) = (years.first - earliest_year, years.last - earliest_year + 1)
   (@need_before[end] - @need_before[start]) / (end - start)
+}
+
+// The mean of 1 / (1 + depth) over these years, in millionths.
+pub spec fn Coverage.mean_need(self, years: Years) -> Int {
+  total_need(@depths[years.first - earliest_year..years.last - earliest_year + 1])
+    / (years.last - years.first + 1)
 }
 
 pub data Span is Json { first: Int, last: Int, depth: Int }

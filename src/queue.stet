@@ -19,17 +19,68 @@ pub fn add_routes(edit router: http.Router<Text>) {
 // The ids of the samples that are open to a technician. Those likely to cover the thinnest years
 // come first, those with no estimate last, and equals in the order that they were registered.
 fn ranked(state: State, coverage: Coverage, technician: Str, now: Moment) -> List<Text> {
-  var open = List<(Int, Text)>()
-  for status in [Status.unmeasured, Status.reexamine] {
-    for row in state.samples.all_with_key(it => it.status, status.name) {
-      sample = row.value()
-      if not sample.is_open_to(technician, now) { continue }
-      need = if sample.likely_years() is some(years) { coverage.need(years) } else { 0 }
-      open.push((-need, row.key()))
-    }
+  claim every id: Text {
+    result.has(id) == (state.samples.row(id) is some(sample) and sample.may_go_to(technician, now))
   }
 
+  claim every later in 0..result.size {
+    every earlier in 0..later { goes_first(state, coverage, result[earlier], result[later]) }
+  }
+
+  open = rated(state, coverage, :unmeasured, technician, now)
+    + rated(state, coverage, :reexamine, technician, now)
   open.sorted().map(((_, id)) => id)
+}
+
+// The samples with this status that are open to a technician, each after the key to sort it by.
+fn rated(
+  state: State,
+  coverage: Coverage,
+  status: Status,
+  technician: Str,
+  now: Moment,
+) -> List<(Int, Text)> {
+  claim every (key, id) in result {
+    is_waiting(state, id, status, technician, now) and key == -need_of(state, coverage, id)
+  }
+
+  claim every id: Text {
+    if is_waiting(state, id, status, technician, now) { result.any(it => it.1 == id) }
+  }
+
+  var open = List<(Int, Text)>()
+  for row in state.samples.all_with_key(it => it.status, status.name) {
+    invariant every (key, id) in open {
+      is_waiting(state, id, status, technician, now) and key == -need_of(state, coverage, id)
+    }
+
+    invariant every id: Text {
+      if is_waiting(state, id, status, technician, now) {
+        _rest.rows_left().has(id) or open.any(it => it.1 == id)
+      }
+    }
+
+    sample = row.value()
+    if not sample.is_open_to(technician, now) { continue }
+    need = if sample.likely_years() is some(years) { coverage.need(years) } else { 0 }
+    open.push((-need, row.key()))
+  }
+
+  open
+}
+
+spec fn is_waiting(state: State, id: Text, status: Status, technician: Str, now: Moment) -> Bool {
+  state.samples.row(id) is some(it) and it.status() == status and it.may_go_to(technician, now)
+}
+
+spec fn goes_first(state: State, coverage: Coverage, a: Text, b: Text) -> Bool {
+  (need_a, need_b) = (need_of(state, coverage, a), need_of(state, coverage, b))
+  need_a > need_b or (need_a == need_b and a <= b)
+}
+
+spec fn need_of(state: State, coverage: Coverage, id: Text) -> Int {
+  sample = state.samples.row(id) else return 0
+  if sample.likely_years() is some(years) { coverage.mean_need(years) } else { 0 }
 }
 
 const most_shown = 200

@@ -45,6 +45,11 @@ pub fn Series.years(self) -> Years {
   Years { first: @first_year, last: @first_year + @widths.size - 1 }
 }
 
+// Whether it has a measured ring in this year.
+pub spec fn Series.supports(self, year: Int) -> Bool {
+  0 <= year - @first_year < @widths.size and @widths[year - @first_year] is not none
+}
+
 pub data Entry { year: Int, width: Width?, missing: Bool }
 pub Entry is Json { writes_null = true }
 

@@ -118,6 +118,8 @@ pub fn Sample.lend_to(edit self, technician: Str, now: Moment) -> Bool {
 // The years that work on this sample would probably add to the reference. Once part of it has
 // matched, that's a better guide than the estimate.
 pub fn Sample.likely_years(self) -> Years? {
+  claim if @status() is not :reexamine { result == @estimate }
+
   if @stage is :measured(scored)
       and scored.finding is :reexamine(found)
       and (found.before else found.after) is some(first_year)
