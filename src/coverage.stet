@@ -3,8 +3,9 @@
 import json { Json }
 import ./rings { Series, Year, Years, earliest_year, latest_year }
 
-// What a year that no series covers is worth. One of depth n is worth this over n + 1.
-const full_need = 1_000_000
+// What a year that no series covers is worth. One of depth n is worth this over n + 1. Every number
+// up to 36 divides it, so rounding can't part two thinly supported samples whose need is equal.
+const full_need = 144_403_552_893_600
 
 // Both lists begin at the earliest Year. `need_before` is a running total, so that rating a sample
 // takes the same time however many years it spans.
@@ -12,7 +13,7 @@ pub type Coverage { depths: List<Size>, need_before: List<Int> }
   claim @depths.size == latest_year - earliest_year + 1 and @need_before.size == @depths.size + 1
   claim every at in 0..@need_before.size { @need_before[at] == total_need(@depths[..at]) }
 
-spec fn total_need(depths: [Size]) -> Int { depths.sum(depth => 1_000_000 / (depth + 1)) }
+spec fn total_need(depths: [Size]) -> Int { depths.sum(depth => full_need / (depth + 1)) }
 
 pub spec fn Coverage.depth(self, year: Year) -> Int { @depths[year - earliest_year] }
 
@@ -58,7 +59,7 @@ pub fn Coverage.need(self, years: Years) -> Int {
   (@need_before[end] - @need_before[start]) / (end - start)
 }
 
-// The mean of 1 / (1 + depth) over these years, in millionths.
+// The mean of 1 / (1 + depth) over these years, where `full_need` stands for 1.
 pub spec fn Coverage.mean_need(self, years: Years) -> Int {
   total_need(@depths[years.first - earliest_year..years.last - earliest_year + 1])
     / (years.last - years.first + 1)

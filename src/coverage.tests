@@ -14,8 +14,19 @@ test "a missing ring supports no year, and gaps are shown" {
 
 test "thinner years are needed more" {
   coverage = example()
-  expect coverage.need(Years { first: 14, last: 15 }) == 1_000_000
-  expect coverage.need(Years { first: 15, last: 16 }) == 750_000
-  expect coverage.need(Years { first: 11, last: 11 }) == 333_333
-  expect Coverage([]).need(Years { first: earliest_year, last: latest_year }) == 1_000_000
+  expect coverage.need(Years { first: 14, last: 15 }) == full_need
+  expect coverage.need(Years { first: 15, last: 16 }) == full_need * 3 / 4
+  expect coverage.need(Years { first: 11, last: 11 }) == full_need / 3
+  expect Coverage([]).need(Years { first: earliest_year, last: latest_year }) == full_need
 }
+
+test "years whose means are equal are needed equally" {
+  depths = [2, 3, 3, 5]
+  coverage = Coverage(List.filled_by(4, at => at).flat_map(year => {
+    List.filled(depths[year], Series { first_year: Year(year), widths: [5] })
+  }))
+
+  expect coverage.need(Years { first: 0, last: 3 }) == coverage.need(Years { first: 1, last: 1 })
+}
+
+expect every depth in 0..36 { full_need % (depth + 1) == 0 }
