@@ -12,6 +12,10 @@ const trend_reach = 10
 const outlier_limit = 3.0
 
 pub fn of_widths(widths: [Width?]) -> Pattern {
+  claim never panics
+  claim result.size == widths.size
+  claim every at in 0..widths.size { (result[at] is none) == (widths[at] is none) }
+
   logs = widths.map(width => width.map(it => F64(it).ln()))
   standardized(without_carryover(without_trend(logs)))
 }
@@ -48,6 +52,9 @@ fn previous(values: [F64?], at: Int) -> F64 {
 
 // Scales values that vary around 0 to a standard deviation of 1.
 pub fn standardized(values: [F64?]) -> Pattern {
+  claim result.size == values.size
+  claim every at in 0..values.size { (result[at] is none) == (values[at] is none) }
+
   known = values.filter_map(value => value)
   spread = if known.is_empty() { 0.0 } else { (known.sum(it => it * it) / F64(known.size)).sqrt() }
 

@@ -1,6 +1,6 @@
 // The dated record that samples are compared with: the mean pattern of some series, year by year.
 import ./pattern { Pattern }
-import ./rings { Series }
+import ./rings { Series, Year }
 
 // An accepted series, and the id of the sample that it was measured from.
 pub data Source { sample: Text, series: Series }
@@ -15,11 +15,49 @@ pub type Reference {
 pub fn Reference.new(sources: [Source]) -> Reference {
   claim result.samples == sources.map(source => source.sample)
 
+  // The pattern is the mean of these series, scaled.
+  claim identical(
+    result.pattern,
+    pattern.standardized(yearly_means(sources, result.first_year, result.pattern.size)),
+  )
+
+  // It has a value for just the years in which one of them has a measured ring.
+  claim every year: Year {
+    (result.in_year(year) is not none) == any source in sources { source.series.supports(year) }
+  }
+
   first_year = sources.map(it => it.series.first_year).min() else 0
   end_year = sources.map(it => it.series.years().last + 1).max() else 0
-  var sums = List.filled(end_year - first_year, 0.0), counts = List.filled(sums.size, 0)
-  for source in sources {
+  Reference {
+    samples: sources.map(source => source.sample),
+    first_year,
+    pattern: pattern.standardized(yearly_means(sources, first_year, end_year - first_year)),
+  }
+}
+
+// The years have to take in every source's.
+fn yearly_means(sources: [Source], first_year: Int, years: Size) -> Pattern {
+  claim result.size == years
+  claim every at in 0..years { identical(result[at], mean_in(sources, first_year + at)) }
+
+  var sums = List.filled(years, 0.0), counts = List.filled(years, 0)
+  for done, source in sources {
+    invariant every at in 0..years {
+      identical(sums[at], sum_in(sources[..done], first_year + at))
+        and counts[at] == count_in(sources[..done], first_year + at)
+    }
+
+    spec (sums_before, counts_before) = (sums, counts)
     for ring, entry in pattern.of_widths(source.series.widths) {
+      invariant every at in 0..years {
+        if first_year + at < source.series.first_year + ring
+            and source.value_in(first_year + at) is some(value) {
+          identical(sums[at], sums_before[at] + value) and counts[at] == counts_before[at] + 1
+        } else {
+          identical(sums[at], sums_before[at]) and counts[at] == counts_before[at]
+        }
+      }
+
       value = entry else continue
       at = source.series.first_year - first_year + ring
       sums[at] += value
@@ -27,15 +65,28 @@ pub fn Reference.new(sources: [Source]) -> Reference {
     }
   }
 
-  means = List.filled_by(sums.size, at => {
+  List.filled_by(years, at => {
     if counts[at] > 0 { some(sums[at] / F64(counts[at])) } else { none }
   })
+}
 
-  Reference {
-    samples: sources.map(source => source.sample),
-    first_year,
-    pattern: pattern.standardized(means),
-  }
+spec fn mean_in(sources: [Source], year: Int) -> F64? {
+  count = count_in(sources, year)
+  if count > 0 { sum_in(sources, year) / F64(count) } else { none }
+}
+
+spec fn count_in(sources: [Source], year: Int) -> Int {
+  sources.count(source => source.series.supports(year))
+}
+
+spec fn sum_in(sources: [Source], year: Int) -> F64 {
+  last = sources.last() else return 0.0
+  earlier = sum_in(sources[..sources.size - 1], year)
+  if last.value_in(year) is some(value) { earlier + value } else { earlier }
+}
+
+spec fn Source.value_in(self, year: Int) -> F64? {
+  try pattern.of_widths(@series.widths).get(year - @series.first_year)
 }
 
 pub fn Reference.in_year(self, year: Int) -> F64? { try @pattern.get(year - @first_year) }

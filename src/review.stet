@@ -5,7 +5,6 @@ import server/http { Request, Response, SignedIn, Staff }
 import server/verbs { Verbs }
 import ./dating { Proposal }
 import ./measurement { Measurement, Scored }
-import ./reference { Reference }
 import ./rings { Year }
 import ./sample { Acceptance, Sample }
 import ./scoring
@@ -31,7 +30,7 @@ fn show_alignment(_: SignedIn<Text>, request: Request, id: Str) -> ReportView {
       :accepted(acceptance) => acceptance.series.widths
     }
 
-    views.of_report(dating.assess(id, widths, Reference(state.sources_for(id)), this_year), widths)
+    views.of_report(dating.assess(id, widths, state.reference_for(id), this_year), widths)
   })
 }
 

@@ -3,19 +3,12 @@
 import error
 import server/http { Request }
 import ./measurement { Measurement, Scored }
-import ./reference { Reference }
 import ./rings
 import ./sample { Sample }
 import ./state { State, database }
 
 pub fn score(state: State, id: Str, measurement: Measurement, now: Moment) -> Scored {
-  Scored(
-    id,
-    measurement,
-    Reference(state.sources_for(id)),
-    state.reference_version,
-    rings.year_of(now),
-  )
+  Scored(id, measurement, state.reference_for(id), state.reference_version, rings.year_of(now))
 }
 
 // Returns none if there's no such sample, or `measure` refuses it. Saying why is left to the

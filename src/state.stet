@@ -5,7 +5,7 @@ import server/jobs
 import server/saved_state { Tx }
 import server/store
 import ./coverage { Coverage }
-import ./reference { Source }
+import ./reference { Reference, Source }
 import ./rings { Series }
 import ./sample { Sample, Status }
 
@@ -55,8 +55,15 @@ pub fn State.coverage(self) -> Coverage {
   Coverage(rows.filter_map(sample => accepted_series(sample)))
 }
 
-// The series that a sample may be scored against.
-pub fn State.sources_for(self, id: Str) -> List<Source> {
+// What a sample is scored against. package.stet lets no other module make a Reference.
+pub fn State.reference_for(self, id: Str) -> Reference {
+  claim identical(result, Reference(@sources_for(id)))
+  claim not result.samples.has(id)
+
+  Reference(@sources_for(id))
+}
+
+fn State.sources_for(self, id: Str) -> List<Source> {
   claim every source in result { source.sample != id }
   claim every source in result {
     @samples.row(source.sample) is some(sample)
@@ -64,8 +71,26 @@ pub fn State.sources_for(self, id: Str) -> List<Source> {
       and acceptance.series == source.series
   }
 
+  // No other accepted series is left out, or counts twice.
+  claim every other: Text {
+    if other != id and accepted_series(@samples.row(other)) is not none {
+      result.any(source => source.sample == other)
+    }
+  }
+
+  claim result.all_distinct(source => source.sample)
+
   var sources = List<Source>()
   for row in @samples.all_with_key(it => it.status, Status.accepted.name) {
+    invariant every other: Text {
+      if other != id and accepted_series(@samples.row(other)) is not none {
+        _rest.rows_left().has(other) or sources.any(source => source.sample == other)
+      }
+    }
+
+    invariant every source in sources { not _rest.rows_left().has(source.sample) }
+    invariant sources.all_distinct(source => source.sample)
+
     if row.key() != id and row.value().stage is :accepted(acceptance) {
       sources.push(Source { sample: row.key(), series: acceptance.series })
     }
