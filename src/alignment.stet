@@ -32,6 +32,8 @@ pub fn windows(ring_count: Size) -> List<Stretch> {
 
 // Scores the window at every position where it overlaps the reference enough.
 pub fn slide(pattern: [F64?], window: Stretch, reference: Reference) -> List<Fit> {
+  claim every fit in result { fit.overlap >= 40 }
+
   var fits = List<Fit>()
   for offset in min_overlap - window.end..=reference.pattern.size - window.start - min_overlap {
     // Ring 0 lies on the reference's year number `offset`.

@@ -27,6 +27,16 @@ test "windows overlap, and cover every ring" {
     == [(0, 50), (25, 75), (50, 100), (60, 110), (0, 100), (10, 110)]
 }
 
+test "whatever the length, each jump has a short window with 12 rings or more on each side of it" {
+  for ring_count in 51..=300 {
+    short = windows(ring_count).filter(it => it.end - it.start == 50)
+    expect short.all(it => it.end <= ring_count)
+    for jump in 12..=ring_count - 12 {
+      expect short.any(it => it.start + 12 <= jump <= it.end - 12)
+    }
+  }
+}
+
 // The textbook formula, on the pairs that an alignment makes.
 fn plain_t_value(pairs: [(F64, F64)]) -> F64 {
   n = F64(pairs.size)

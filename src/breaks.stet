@@ -48,11 +48,16 @@ data Path { alignment: Alignment, since: Size = 0, total: F64 = 0.0 }
 // Splits the rings into the runs that have the most evidence in all, by Viterbi's algorithm. Each
 // run follows one of `first_years`, or none.
 pub fn trace(pattern: [F64?], reference: Reference, first_years: [Int]) -> List<Run> {
+  claim are_end_to_end(result, pattern.size)
+
   var paths = first_years.map(year => Path { alignment: year })
   paths.push(Path { alignment: none })
 
   var best_at = List<Path>()
   for ring in 0..pattern.size {
+    invariant best_at.size == ring and every at in 0..ring { best_at[at].since <= at }
+    invariant every path in paths { path.since <= ring }
+
     for edit path in paths {
       if best_at.last() is some(best) and best.total - jump_cost > path.total {
         path.since = ring
@@ -67,6 +72,11 @@ pub fn trace(pattern: [F64?], reference: Reference, first_years: [Int]) -> List<
 
   var runs = List<Run>(), end = pattern.size
   while end > 0 {
+    invariant end == if runs.is_empty() { pattern.size } else { runs[runs.size - 1].rings.start }
+    invariant runs.is_empty() or runs[0].rings.end == pattern.size
+    invariant every at in 1..runs.size { runs[at].rings.end == runs[at - 1].rings.start }
+    invariant every run in runs { run.rings.end <= pattern.size }
+
     Path { alignment, since, .. } = best_at[end - 1]
     runs.push(Run { rings: Stretch { start: since, end }, alignment })
     end = since
@@ -75,10 +85,28 @@ pub fn trace(pattern: [F64?], reference: Reference, first_years: [Int]) -> List<
   runs.reversed()
 }
 
+// Each ring is in exactly one run, and the runs are in order.
+pub spec fn are_end_to_end(runs: [Run], ring_count: Int) -> Bool {
+  if runs.is_empty() { return ring_count == 0 }
+  runs[0].rings.start == 0
+    and runs[runs.size - 1].rings.end == ring_count
+    and (every run in runs { run.rings.end <= ring_count })
+    and every at in 1..runs.size { runs[at].rings.start == runs[at - 1].rings.end }
+}
+
 // Returns a break for each jump between runs, from the pith outward. Those that touch are joined.
 pub fn between(runs: [Run], pattern: [F64?], reference: Reference) -> List<Break> {
+  proved require are_end_to_end(runs, pattern.size)
+  claim every it in result { it.stretch.end <= pattern.size }
+
+  // The rings on both sides of every jump are in a stretch.
+  claim every at in 1..runs.size { result.any(it => it.surrounds(runs[at].rings.start)) }
+
   var found = List<Break>()
   for at in 1..runs.size {
+    invariant every it in found { it.stretch.end <= pattern.size }
+    invariant every done in 1..at { found.any(it => it.surrounds(runs[done].rings.start)) }
+
     (earlier, later) = (runs[at - 1], runs[at])
     jump = later.rings.start
     back = rings_in_doubt(earlier, later, pattern, reference)
@@ -106,8 +134,12 @@ pub fn between(runs: [Run], pattern: [F64?], reference: Reference) -> List<Break
   found
 }
 
+pub spec fn Break.surrounds(self, jump: Int) -> Bool { @stretch.start < jump < @stretch.end }
+
 // How far into `run` its jump to or from `neighbor` might really be.
 fn rings_in_doubt(run: Run, neighbor: Run, pattern: [F64?], reference: Reference) -> Int {
+  claim result >= 0
+
   Stretch { start, end } = run.rings
   if run.alignment is none { return end - start }
 

@@ -56,3 +56,55 @@ test "runs cover each ring once, and breaks are apart and inside the sample" (
   expect found.all(it => it.stretch.end <= widths.size)
   for at in 1..found.size { expect found[at - 1].stretch.end < found[at].stretch.start }
 }
+
+// The log of how much likelier each ring is if it correlates at 0.6 with its year than by chance,
+// added up, less 6 for each jump. A ring that follows no alignment counts -0.1.
+fn plain_evidence(runs: [Run], values: [F64?], reference: Reference) -> F64 {
+  var total = -6.0 * F64(runs.size - 1)
+  for run in runs {
+    for ring in run.rings.start..run.rings.end {
+      x = values[ring] else continue
+      if run.alignment is some(first_year) {
+        y = reference.in_year(first_year + ring) else continue
+        total += (density(x, 0.6 * y, 0.8) / density(x, 0.0, 1.0)).ln()
+      } else {
+        total -= 0.1
+      }
+    }
+  }
+
+  total
+}
+
+fn density(x: F64, mean: F64, spread: F64) -> F64 {
+  (-0.5 * ((x - mean) / spread).powi(2)).exp() / spread
+}
+
+type Place = Int where 1 <= it <= 68
+
+test "a plain search finds no jump that explains the rings better than the runs do" (
+  seed: u8,
+  slip: Place,
+  gap: Place,
+) {
+  var widths = wood.overlooking(wood.tree(seed, 0, 71), slip)
+  widths[gap] = none
+  (values, reference) = (pattern.of_widths(widths), wood.forest(5, 100))
+  best = plain_evidence(trace(values, reference, [0, 1]), values, reference)
+
+  choices: List<Alignment> = [0, 1, none]
+  for before in choices {
+    whole = Run { rings: Stretch { start: 0, end: 70 }, alignment: before }
+    expect plain_evidence([whole], values, reference) <= best + 1e-9
+    for after in choices {
+      for jump in 1..70 {
+        runs = [
+          Run { rings: Stretch { start: 0, end: jump }, alignment: before },
+          Run { rings: Stretch { start: jump, end: 70 }, alignment: after },
+        ]
+
+        expect plain_evidence(runs, values, reference) <= best + 1e-9
+      }
+    }
+  }
+}

@@ -1,6 +1,6 @@
 // Decides what a series' match with the reference amounts to.
 import ./alignment { Fit, Ranking }
-import ./breaks { Break }
+import ./breaks { Break, Run }
 import ./pattern
 import ./reference { Reference }
 import ./rings { Series, Stretch, Widths, Year }
@@ -34,7 +34,36 @@ pub fn assess(sample: Str, widths: Widths, reference: Reference, this_year: Year
   claim if result.verdict is :dated(proposal) {
     all_fits =
       alignment.slide(pattern.of_widths(widths), Stretch { start: 0, end: widths.size }, reference)
-    all_fits.has(proposal.ranking.best) and stands_out(proposal.ranking.best, all_fits)
+    all_fits.has(proposal.ranking.best)
+      and stands_out(proposal.ranking.best, all_fits)
+      and proposal.ranking.best.overlap >= 40
+  }
+
+  // A series that's seen to jump gets no dates: they need all its rings to follow the one
+  // alignment.
+  claim if result.verdict is :dated(proposal) {
+    trace_rings(pattern.of_widths(widths), reference, result.whole, result.windows) is [run]
+      and run.rings == Stretch { start: 0, end: widths.size }
+      and run.alignment == some(proposal.series.first_year)
+  }
+
+  // It's broken instead, with a stretch around each jump.
+  claim {
+    runs = trace_rings(pattern.of_widths(widths), reference, result.whole, result.windows)
+    if result.verdict is :broken(found) {
+      runs.size > 1
+        and (every at in 1..runs.size { found.any(it => it.surrounds(runs[at].rings.start)) })
+        and every it in found { it.stretch.end <= widths.size }
+    } else {
+      runs.size == 1
+    }
+  }
+
+  // The search for a jump is given every window's true ranking.
+  claim result.windows.map(it => it.rings) == alignment.windows(widths.size)
+  claim every window in result.windows {
+    window.ranking
+      == alignment.rank(alignment.slide(pattern.of_widths(widths), window.rings, reference))
   }
 
   values = pattern.of_widths(widths)
@@ -44,9 +73,7 @@ pub fn assess(sample: Str, widths: Widths, reference: Reference, this_year: Year
     Window { rings, ranking: alignment.rank(alignment.slide(values, rings, reference)) }
   })
 
-  positions_tried = (windows.size + 1) * (reference.pattern.size + widths.size)
-  first_years = worth_following(whole, windows, beyond_chance(positions_tried))
-  runs = breaks.trace(values, reference, first_years)
+  runs = trace_rings(values, reference, whole, windows)
   verdict = if runs.size > 1 {
     Verdict.broken(breaks.between(runs, values, reference))
   } else {
@@ -56,20 +83,60 @@ pub fn assess(sample: Str, widths: Widths, reference: Reference, this_year: Year
   Report { verdict, whole, windows }
 }
 
+// Follows the rings along each alignment that the windows or the whole series suggest.
+fn trace_rings(
+  values: [F64?],
+  reference: Reference,
+  whole: Ranking?,
+  windows: [Window],
+) -> List<Run> {
+  positions_tried = (windows.size + 1) * (reference.pattern.size + values.size)
+  breaks.trace(values, reference, worth_following(whole, windows, beyond_chance(positions_tried)))
+}
+
 // The more positions are tried, the better the best accidental match is. Unrelated wood reaches
 // this score about once in a hundred samples: a t-value of 5.3 for 10,000 positions, and 6.7 for a
 // million.
 fn beyond_chance(positions_tried: Int) -> F64 { 250.0 + 70.0 * F64(positions_tried).log10() }
 
 fn worth_following(whole: Ranking?, windows: [Window], min_window_score: F64) -> List<Int> {
+  // No window's strong and clear match is ignored.
+  claim every window in windows {
+    if window.ranking is some(it)
+        and F64(it.best.score) >= min_window_score
+        and not it.is_nearly_tied() {
+      result.has(it.best.first_year)
+    }
+  }
+
   var strong =
     windows.filter_map(it => it.ranking).filter(it => F64(it.best.score) >= min_window_score)
   if whole is some(ranking) and ranking.best.score >= min_score_to_date { strong.push(ranking) }
 
+  prove every window in windows {
+    if window.ranking is some(it) and F64(it.best.score) >= min_window_score { strong.has(it) }
+  }
+
   var first_years = Set<Int>()
-  for ranking in strong {
+  for done, ranking in strong {
+    invariant every it in strong[..done] {
+      it.is_nearly_tied() or first_years.has(it.best.first_year)
+    }
+
     if ranking.is_nearly_tied() { continue }
-    for shift in -drift..=drift { first_years.add(ranking.best.first_year + shift) }
+    spec earlier = first_years
+    for shift in -drift..drift + 1 {
+      invariant every year in earlier { first_years.has(year) }
+      invariant shift <= 0 or first_years.has(ranking.best.first_year)
+
+      first_years.add(ranking.best.first_year + shift)
+    }
+  }
+
+  prove every it in strong { it.is_nearly_tied() or first_years.has(it.best.first_year) }
+  prove every year in first_years { first_years.keys().has(year) }
+  prove every it in strong {
+    it.is_nearly_tied() or first_years.keys().has(it.best.first_year)
   }
 
   first_years.keys()
