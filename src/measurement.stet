@@ -11,8 +11,13 @@ pub data Measurement { by: Text, widths: Widths, reexamined: List<Bool> }
   where reexamined.size == widths.size
 
 pub fn Measurement.new(by: Str, widths: Widths) -> Measurement {
+  claim result.by == by and result.widths == widths and result.unchecked() == widths.size
+
   Measurement { by, widths, reexamined: List.filled(widths.size, false) }
 }
+
+// How many rings only the first technician has seen.
+pub spec fn Measurement.unchecked(self) -> Int { @reexamined.count(is_done => not is_done) }
 
 // Puts a second technician's rings in place of a stretch. There may be more or fewer of them.
 // Returns none if the result wouldn't be a valid series.
@@ -20,6 +25,25 @@ pub fn Measurement.corrected(self, stretch: Stretch, rings: [Width?]) -> Measure
   require stretch.end <= @widths.size
   claim if result is some(new) {
     new.by == @by and new.widths == @widths[..stretch.start] + rings + @widths[stretch.end..]
+  }
+
+  // The new rings are marked as reexamined, and every other mark stays with its ring.
+  claim if result is some(new) {
+    end = stretch.start + rings.size
+    new.reexamined[..stretch.start] == @reexamined[..stretch.start]
+      and (every at in stretch.start..end { new.reexamined[at] })
+      and new.reexamined[end..] == @reexamined[stretch.end..]
+  }
+
+  // So a sample can't circulate forever: each round leaves fewer rings that could be sent back.
+  claim if result is some(new) and @is_mostly_unchecked(stretch) { new.unchecked() < @unchecked() }
+
+  claim {
+    spliced = @widths[..stretch.start] + rings + @widths[stretch.end..]
+    (result is not none)
+      == (1 <= spliced.size <= 5_000
+        and spliced[0] is not none
+        and spliced[spliced.size - 1] is not none)
   }
 
   Measurement {
@@ -31,11 +55,19 @@ pub fn Measurement.corrected(self, stretch: Stretch, rings: [Width?]) -> Measure
   }
 }
 
-// A stretch goes back only if most of it is new. So each round leaves fewer rings that haven't been
-// reexamined, and a sample can't circulate forever.
+// A stretch goes back only if most of it is new.
 fn Measurement.needs_second_look(self, stretch: Stretch) -> Bool {
+  require stretch.end <= @widths.size
+  claim result == @is_mostly_unchecked(stretch)
+
   rings = @reexamined[stretch.start..stretch.end]
   rings.count(is_done => is_done) * 2 < rings.size
+}
+
+pub spec fn Measurement.is_mostly_unchecked(self, stretch: Stretch) -> Bool {
+  stretch.end <= @reexamined.size
+    and @reexamined[stretch.start..stretch.end].count(is_done => not is_done) * 2
+      > stretch.end - stretch.start
 }
 
 pub type Finding = reexamine(Break) | undated(Reason) | proposed(Proposal)
@@ -46,6 +78,8 @@ pub type Scored {
   pub readonly finding: Finding,
   pub readonly reference_version: Int,
 }
+  claim if @finding is :reexamine(found) { @measurement.is_mostly_unchecked(found.stretch) }
+  claim if @finding is :proposed(proposal) { proposal.series.widths == @measurement.widths }
 
 pub Scored is store.Row, Equal
 
@@ -57,12 +91,24 @@ pub fn Scored.new(
   this_year: Year,
 ) -> Scored {
   proved require every source in reference.samples { source != sample }
-  claim result.measurement == measurement
+  claim result.measurement == measurement and result.reference_version == reference_version
   claim if result.finding is :proposed(proposal) {
     proposal.series.widths == measurement.widths
       and proposal.ranking.best.score >= 600
       and dating.assess(sample, measurement.widths, reference, this_year).verdict
         == :dated(proposal)
+  }
+
+  // Dates are always proposed, and a jump is always sent back unless it has had its second look.
+  claim match dating.assess(sample, measurement.widths, reference, this_year).verdict {
+    :dated(proposal) => result.finding == :proposed(proposal)
+    :undated(reason) => result.finding == :undated(reason)
+    :broken(found) => if result.finding is :reexamine(next) {
+      found.has(next)
+    } else {
+      result.finding == :undated(:unresolved_break)
+        and every it in found { not measurement.is_mostly_unchecked(it.stretch) }
+    }
   }
 
   finding: Finding = match dating.assess(sample, measurement.widths, reference, this_year).verdict {
