@@ -8,3 +8,5 @@ limits src/main.stet
   may edit ($DATA or data) including $MORE_DATA
   // Otherwise a route could score against series of its own choosing, under any ids.
   only src/state may use src/reference.Reference.new
+  // The rules in src/state.stet are proved for every change, with no exceptions.
+  nobody may use saved_state.Tx.skip_proof

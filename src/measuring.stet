@@ -18,7 +18,7 @@ pub fn add_routes(edit router: http.Router<Text>) {
 data Reported is Json { widths: Widths }
 
 fn submit_widths(caller: SignedIn<Text>, request: Request, id: Str, body: Reported) -> Response {
-  submit(caller, request, id, sample => first_measurement(sample, caller.id, body.widths))
+  submit(caller, request, id, (sample, by) => first_measurement(sample, by, body.widths))
 }
 
 fn first_measurement(sample: Sample, technician: Str, widths: Widths) -> Measurement {
@@ -40,7 +40,7 @@ fn submit_correction(
   id: Str,
   body: Correction,
 ) -> Response {
-  submit(caller, request, id, sample => corrected_measurement(sample, caller.id, body))
+  submit(caller, request, id, (sample, by) => corrected_measurement(sample, by, body))
 }
 
 fn corrected_measurement(sample: Sample, technician: Str, correction: Correction) -> Measurement {
@@ -63,17 +63,17 @@ fn check_holder(sample: Sample, technician: Str) {
   fail error.conflict("you don't hold that sample", code: "not_claimed")
 }
 
-// Scores and saves what `measure` makes of the sample, which ends the technician's claim.
+// Scores and saves what `measure` makes of the sample for this technician, which ends their claim.
 fn submit(
   caller: SignedIn<Text>,
   request: Request,
   id: Str,
-  measure: pure fn(Sample) -> Measurement fails error.Error,
+  measure: pure fn(Sample, Str) -> Measurement fails error.Error,
 ) -> Response {
-  prepared = scoring.prepare(request, id, measure)
-  database.write(request, caller, (state, _) => {
+  prepared = scoring.prepare(request, id, sample => measure(sample, caller.id))
+  database.write(request, caller, (state, tx) => {
     var sample = state.sample(id)
-    sample.stage = :measured(scoring.confirm(prepared, measure(sample)))
+    sample.stage = :measured(scoring.confirm(prepared, measure(sample, tx.user_id)))
     sample.lease = none
     state.samples.put(id, sample)
     http.json_of(200, views.summary(id, sample))

@@ -74,18 +74,21 @@ pub fn Sample.is_open_to(self, technician: Str, now: Moment) -> Bool {
   }
 }
 
-// It needs widths, or a check of someone else's. And it's unclaimed, theirs already, or overdue.
-pub spec fn Sample.may_go_to(self, technician: Str, now: Moment) -> Bool {
-  has_work = @stage is :unmeasured
+// It needs widths, or a check of someone else's.
+pub spec fn Sample.has_work_for(self, technician: Str) -> Bool {
+  @stage is :unmeasured
     or (@stage is :measured(Scored { measurement, finding: :reexamine(_), .. })
       and measurement.by != technician)
-  is_free = if @lease is some(lease) {
-    lease.technician == technician or lease.until <= now
-  } else {
-    true
-  }
+}
 
-  has_work and is_free
+// It has work for them, and is unclaimed, theirs already, or overdue.
+pub spec fn Sample.may_go_to(self, technician: Str, now: Moment) -> Bool {
+  @has_work_for(technician)
+    and if @lease is some(lease) {
+      lease.technician == technician or lease.until <= now
+    } else {
+      true
+    }
 }
 
 // Gives the sample to a technician, or renews their claim. Returns false if it isn't open to them.

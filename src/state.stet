@@ -128,9 +128,13 @@ pub State is saved_state.Stored {
       is_lead or (earlier?.label == later?.label and earlier?.estimate == later?.estimate)
     })
 
-    tx.guard_rule("only the lead adds, removes or describes a sample", lead_keeps_catalog)
+    kept_catalog =
+      tx.keeps_rule("only the lead adds, removes or describes a sample", lead_keeps_catalog)
+    proved require kept_catalog
 
-    tx.guard_rule("only the lead changes the reference", is_lead or after.has_reference_of(before))
+    lead_keeps_reference = is_lead or after.has_reference_of(before)
+    kept_reference = tx.keeps_rule("only the lead changes the reference", lead_keeps_reference)
+    proved require kept_reference
 
     // A row that's new and accepted is an anchor.
     as_proposed = samples.all_changes(before.samples, (_, earlier, later) => {
@@ -156,8 +160,27 @@ pub State is saved_state.Stored {
     })
 
     tx.guard_rule("nobody checks their own work", second_is_another)
+
+    // The last two rules are proved from `is_valid`.
+    if not tx.skips_proof {
+      proved require if before.is_valid() { after.is_valid() }
+      proved require if before.is_valid() { claims_are_respected }
+      proved require if before.is_valid() { second_is_another }
+    }
   }
 }
+
+// A sample is held only while it has work for its holder. A new server starts out that way, and the
+// rules prove that every change keeps it so.
+spec fn State.is_valid(self) -> Bool {
+  every id: Text {
+    if @samples.row(id) is some(sample) and sample.lease is some(lease) {
+      sample.has_work_for(lease.technician)
+    }
+  }
+}
+
+pub proof fn new_state_is_valid() { claim State {}.is_valid() }
 
 fn accepted_series(row: Sample?) -> Series? {
   if row is some(sample) and sample.stage is :accepted(it) { it.series } else { none }
