@@ -17,7 +17,7 @@ pub fn Measurement.new(by: Str, widths: Widths) -> Measurement {
 }
 
 // How many rings only the first technician has seen.
-pub spec fn Measurement.unchecked(self) -> Int { @reexamined.count(is_done => not is_done) }
+pub fn Measurement.unchecked(self) -> Int { @reexamined.count(is_done => not is_done) }
 
 // Puts a second technician's rings in place of a stretch. There may be more or fewer of them.
 // Returns none if the result wouldn't be a valid series.

@@ -5,6 +5,7 @@ import server/jobs
 import server/saved_state { Tx }
 import server/store
 import ./coverage { Coverage }
+import ./custody
 import ./reference { Reference, Source }
 import ./rings { Series }
 import ./sample { Sample, Status }
@@ -149,6 +150,48 @@ pub State is saved_state.Stored {
       tx.keeps_rule("a series is accepted as proposed, and never edited", as_proposed)
     proved require kept_as_proposed
 
+    own_name = samples.all_changes(before.samples, (_, earlier, later) => {
+      custody.first_widths_are_holders(earlier, later, tx.user_id)
+    })
+
+    kept_own_name =
+      tx.keeps_rule("first widths come from the holder, under their own name", own_name)
+    proved require kept_own_name
+
+    same_first = samples.all_changes(before.samples, (_, earlier, later) => {
+      custody.keeps_first_technician(earlier, later)
+    })
+
+    kept_same_first = tx.keeps_rule("who measured a sample first never changes", same_first)
+    proved require kept_same_first
+
+    in_stretch = samples.all_changes(before.samples, (_, earlier, later) => {
+      custody.changes_only_stretch(earlier, later, tx.user_id)
+    })
+
+    tx.guard_rule("a second technician changes only the stretch that was sent back", in_stretch)
+
+    progress = samples.all_changes(before.samples, (_, earlier, later) => {
+      custody.makes_progress(earlier, later, tx.user_id)
+    })
+
+    kept_progress = tx.keeps_rule("each round leaves fewer rings unchecked", progress)
+    proved require kept_progress
+
+    widths_stay = samples.all_changes(before.samples, (_, earlier, later) => {
+      is_lead or not custody.discards_widths(earlier, later)
+    })
+
+    kept_widths_stay = tx.keeps_rule("only the lead discards widths", widths_stay)
+    proved require kept_widths_stay
+
+    signed = samples.all_changes(before.samples, (_, earlier, later) => {
+      custody.names_who_accepted(earlier, later, tx.user_id)
+    })
+
+    kept_signed = tx.keeps_rule("an acceptance names the lead who made it", signed)
+    proved require kept_signed
+
     claims_are_respected = samples.all_old_rows(before.samples, sample => {
       is_lead or not sample.is_held_by_other(tx.user_id, tx.now)
     })
@@ -161,9 +204,10 @@ pub State is saved_state.Stored {
 
     tx.guard_rule("nobody checks their own work", second_is_another)
 
-    // The last two rules are proved from `is_valid`.
+    // The rules that use `guard_rule` are proved here, from `is_valid`.
     if not tx.skips_proof {
       proved require if before.is_valid() { after.is_valid() }
+      proved require if before.is_valid() { in_stretch }
       proved require if before.is_valid() { claims_are_respected }
       proved require if before.is_valid() { second_is_another }
     }

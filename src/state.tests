@@ -2,12 +2,12 @@
 // would notice if a rule were weakened or removed.
 import ./measurement { Measurement, Scored }
 import ./reference { Reference }
-import ./rings { Widths, Year }
+import ./rings { Stretch, Width, Widths, Year }
 import ./wood
 import ./sample { Acceptance, Lease }
 
-// Returns whether the rules let someone with this role change a sample's row in this way.
-fn is_allowed(role: Int, earlier: Sample?, later: Sample?) -> Bool {
+// Returns the first rule that Ann breaks if she has this role, and changes a row in this way.
+fn objection(role: Int, earlier: Sample?, later: Sample?) -> Text? {
   var before = State {}, after = State {}
   if earlier is some(sample) { before.samples.put("s", sample) }
   after = copy before
@@ -15,7 +15,7 @@ fn is_allowed(role: Int, earlier: Sample?, later: Sample?) -> Bool {
 
   var tx = saved_state.fake_tx("ann", Moment.epoch(), role: role)
   saved_state.run_rules(before, after, edit tx)
-  tx.broken_rule is none
+  tx.broken_rule.map(it => "{it.text()}")
 }
 
 const technician = 0
@@ -24,22 +24,25 @@ test "only the lead adds, removes or describes a sample" {
   oak = Sample { label: "oak" }
   (earlier, later): (Sample?, Sample?) =
     each((none, oak), (oak, none), (oak, Sample { label: "elm" }))
-  expect is_allowed(lead_role, earlier, later)
-  expect not is_allowed(technician, earlier, later)
+  expect objection(lead_role, earlier, later) is none
+  expect objection(technician, earlier, later)
+    == "only the lead adds, removes or describes a sample"
 }
 
-fn accepted(first_year: Year, take widths: Widths) -> Sample {
+fn accepted(
+  first_year: Year,
+  take widths: Widths,
+  measured_by: Str = "bo",
+  by: Str = "ann",
+) -> Sample {
   series = Series { first_year, widths }
-  Sample {
-    label: "oak",
-    stage: :accepted(Acceptance { series, measured_by: "bo", accepted_by: "lead" }),
-  }
+  Sample { label: "oak", stage: :accepted(Acceptance { series, measured_by, accepted_by: by }) }
 }
 
 test "only the lead changes the reference" {
-  (inside, outside) = (accepted(1900, [5, 6]), Sample { label: "oak" })
-  expect not is_allowed(technician, inside, outside)
-  expect is_allowed(lead_role, none, inside)
+  (inside, outside) = (accepted(1900, [5, 6], measured_by: "ann"), Sample { label: "oak" })
+  expect objection(technician, inside, outside) == "only the lead changes the reference"
+  expect objection(lead_role, none, inside) is none
 }
 
 test "a sample's sources are all the other accepted series" {
@@ -51,42 +54,143 @@ test "a sample's sources are all the other accepted series" {
   expect state.sources_for("c").map(it => it.sample) == ["a", "b"]
 }
 
-fn held_by(holder: Str, left: Duration) -> Sample {
-  Sample { label: "oak", lease: Lease { technician: holder, until: Moment.epoch() + left } }
+fn held_by(holder: Str, left: Duration, sample: Sample = Sample { label: "oak" }) -> Sample {
+  Sample { ..sample, lease: Lease { technician: holder, until: Moment.epoch() + left } }
 }
 
 test "only its holder or the lead changes a claimed sample" {
-  expect not is_allowed(technician, held_by("bo", 1ms), held_by("ann", 1h))
-  expect is_allowed(technician, held_by("bo", 0s), held_by("ann", 1h))
-  expect is_allowed(technician, held_by("ann", 1h), Sample { label: "oak" })
-  expect is_allowed(lead_role, held_by("bo", 1h), Sample { label: "oak" })
+  expect objection(technician, held_by("bo", 1ms), held_by("ann", 1h))
+    == "only its holder or the lead changes a claimed sample"
+  expect objection(technician, held_by("bo", 0s), held_by("ann", 1h)) is none
+  expect objection(technician, held_by("ann", 1h), Sample { label: "oak" }) is none
+  expect objection(lead_role, held_by("bo", 1h), Sample { label: "oak" }) is none
+}
+
+fn scored(measurement: Measurement, reference: Reference) -> Sample {
+  Sample { label: "oak", stage: :measured(Scored("s", measurement, reference, 0, 2027)) }
 }
 
 fn measured(by: Str, widths: Widths, reference: Reference = Reference([])) -> Sample {
-  Sample {
-    label: "oak",
-    stage: :measured(Scored("s", Measurement(by, widths), reference, 0, 2027)),
-  }
+  scored(Measurement(by, widths), reference)
 }
 
 test "nobody checks their own work" {
-  for (by, expected) in [("ann", false), ("bo", true)] {
-    free = measured(by, [5, 6])
-    expect is_allowed(technician, free, Sample { ..free, lease: held_by("ann", 1h).lease })
-      == expected
-  }
+  (own, others) = (measured("ann", [5, 6]), measured("bo", [5, 6]))
+  expect objection(technician, own, held_by("ann", 1h, own)) == "nobody checks their own work"
+  expect objection(technician, others, held_by("ann", 1h, others)) is none
 }
 
 test "a series is accepted as proposed, by the lead, and never edited" {
   widths = wood.tree(1, 1800, 100)
   proposed = measured("bo", widths, wood.forest(1750, 200))
-  expect is_allowed(lead_role, proposed, accepted(1800, widths))
-  expect not is_allowed(technician, proposed, accepted(1800, widths))
+  expect objection(lead_role, proposed, accepted(1800, widths)) is none
 
+  (earlier, later) = each(
+    (proposed, accepted(1801, widths)),
+    (proposed, accepted(1800, wood.overlooking(widths, 50))),
+    (measured("bo", widths), accepted(1800, widths)),
+    (Sample { label: "oak" }, accepted(1800, widths)),
+    (accepted(1800, widths), accepted(1801, widths)),
+  )
+
+  expect objection(lead_role, earlier, later)
+    == "a series is accepted as proposed, and never edited"
+  expect objection(technician, earlier, later) == "only the lead changes the reference"
+  expect objection(technician, proposed, accepted(1800, widths))
+    == "only the lead changes the reference"
+}
+
+test "an acceptance names the lead who made it" {
+  widths = wood.tree(1, 1800, 100)
+  earlier = each(measured("bo", widths, wood.forest(1750, 200)), accepted(1800, widths))
+  expect objection(lead_role, earlier, accepted(1800, widths, by: "cy"))
+    == "an acceptance names the lead who made it"
+}
+
+test "first widths come from the holder, under their own name" {
+  expect objection(technician, held_by("ann", 1h), measured("ann", [5, 6])) is none
+
+  (earlier, later): (Sample?, Sample) = each(
+    (held_by("ann", 1h), measured("bo", [5, 6])),
+    (held_by("bo", 0s), measured("ann", [5, 6])),
+    (Sample { label: "oak" }, measured("ann", [5, 6])),
+    (none, measured("ann", [5, 6])),
+    (none, accepted(1900, [5, 6], measured_by: "bo")),
+  )
+
+  expect objection(lead_role, earlier, later)
+    == "first widths come from the holder, under their own name"
+}
+
+test "who measured a sample first never changes, even as it's accepted or withdrawn" {
+  widths = wood.tree(1, 1800, 100)
+  proposed = measured("bo", widths, wood.forest(1750, 200))
+  expect objection(lead_role, accepted(1800, widths), proposed) is none
+
+  (earlier, later) = each(
+    (proposed, measured("cy", widths)),
+    (proposed, accepted(1800, widths, measured_by: "cy")),
+    (accepted(1800, widths), measured("cy", widths)),
+  )
+
+  expect objection(lead_role, earlier, later) == "who measured a sample first never changes"
+}
+
+test "only the lead discards widths" {
+  (earlier, later) = (measured("ann", [5, 6]), Sample { label: "oak" })
+  expect objection(technician, earlier, later) == "only the lead discards widths"
+  expect objection(lead_role, earlier, later) is none
+}
+
+// A sample with an overlooked ring, its measurement, and the stretch that's sent back.
+fn sent_back(by: Str) -> (Sample, Measurement, Stretch) {
+  measurement = Measurement(by, wood.overlooking(wood.tree(1, 1750, 200), 90))
+  sample = scored(measurement, wood.forest(1750, 200))
+  :measured(Scored { finding: :reexamine(found), .. }) = sample.stage else panic("not sent back")
+  (sample, measurement, found.stretch)
+}
+
+// The row after these rings are replaced with `count` others.
+fn spliced(measurement: Measurement, start: Int, end: Int, count: Int = 30) -> Sample {
+  rings = List.filled(count, some(Width(7)))
+  scored(measurement.corrected(Stretch { start, end }, rings) else panic("refused"), Reference([]))
+}
+
+const outside_stretch = "a second technician changes only the stretch that was sent back"
+
+test "a second technician changes only the stretch that was sent back, even if they're the lead" {
   role = each(technician, lead_role)
-  expect not is_allowed(role, proposed, accepted(1801, widths))
-  expect not is_allowed(role, proposed, accepted(1800, wood.overlooking(widths, 50)))
-  expect not is_allowed(role, measured("bo", widths), accepted(1800, widths))
-  expect not is_allowed(role, Sample { label: "oak" }, accepted(1800, widths))
-  expect not is_allowed(role, accepted(1800, widths), accepted(1801, widths))
+  (free, measurement, Stretch { start, end }) = sent_back("bo")
+  held = held_by("ann", 1h, free)
+  for count in [1, end - start, 100] {
+    expect objection(role, held, spliced(measurement, start, end, count)) is none
+    expect objection(role, held, spliced(measurement, start - 1, end, count)) == outside_stretch
+    expect objection(role, held, spliced(measurement, start, end + 1, count)) == outside_stretch
+  }
+
+  expect objection(role, held, spliced(measurement, 0, measurement.widths.size, 1))
+    == outside_stretch
+}
+
+test "widths aren't changed by someone who doesn't hold the stretch, or who measured them first" {
+  (free, measurement, Stretch { start, end }) = sent_back("bo")
+  earlier =
+    each(free, held_by("cy", 0s, free), held_by("ann", 1h, measured("bo", measurement.widths)))
+  expect objection(lead_role, earlier, spliced(measurement, start, end)) == outside_stretch
+
+  (own, own_measurement, _) = sent_back("ann")
+  expect objection(lead_role, held_by("ann", 1h, own), spliced(own_measurement, start, end))
+    == outside_stretch
+  expect objection(lead_role, accepted(1900, [5, 6]), measured("bo", [5, 7])) == outside_stretch
+}
+
+test "each round leaves fewer rings unchecked" {
+  (free, measurement, stretch) = sent_back("bo")
+  confirmed = measurement.corrected(stretch, measurement.widths[stretch.start..stretch.end])
+    else panic("refused")
+  (marked, unmarked) = (scored(confirmed, Reference([])), scored(measurement, Reference([])))
+  expect objection(technician, held_by("ann", 1h, free), marked) is none
+
+  (earlier, later) = each((held_by("ann", 1h, free), unmarked), (free, marked), (marked, unmarked))
+  expect objection(lead_role, earlier, later) == "each round leaves fewer rings unchecked"
 }
