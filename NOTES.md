@@ -1,6 +1,9 @@
 # Notes
 
 ## Open questions
+- **Should accepting require `last_year`?** A correction can move a proposal's last year and leave
+  its first. So rule 4 covers the last year only if the lead's client sends it. It's optional so that
+  existing clients go on working. Two mistakes that cancel out leave both years as they were.
 - **Where does the first dated record come from?** The spec lets only accepted series into the
   reference, and a series can't be dated until there is one. So the lead scientist may enter an
   *anchor*: a series whose years are known some other way, as from a living tree. It's accepted on

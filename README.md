@@ -36,7 +36,7 @@ call $ann /samples/$id/widths "$(jq -c '{widths: (.[30:100] + .[101:170])}' <<< 
 fix=$(call $bo /claims | jq -c --argjson tree $tree \
   '.stretch | {first_ring, last_ring, widths: $tree[29 + .first_ring : 31 + .last_ring]}')
 call $bo /samples/$id/correction "$fix" | jq '{status, years, fit}'
-call $lead /samples/$id/accept '{"first_year":1830}' | jq '.entries[70]'
+call $lead /samples/$id/accept '{"first_year":1830,"last_year":1969}' | jq '.entries[70]'
 ```
 
 ## The API
@@ -62,7 +62,7 @@ series has at most 5,000, and rings count from 1. Years run from -20000, and 0 i
 | `DELETE /samples/:id/claim` | holder, lead | Releases it |
 | `POST /samples/:id/widths` `{widths}` | holder | Submits a whole series |
 | `POST /samples/:id/correction` `{first_ring, last_ring, widths}` | holder | Replaces the stretch, with more or fewer rings |
-| `POST /samples/:id/accept` `{first_year}` | lead | Accepts the proposal |
+| `POST /samples/:id/accept` `{first_year, last_year?}` | lead | Accepts the proposal, if it still has those years |
 | `POST /samples/:id/remeasure` | lead | Discards the widths, and queues the sample again |
 | `POST /samples/:id/withdraw` | lead | Takes a series out of the reference, and scores it again |
 

@@ -5,7 +5,7 @@ import server/http { Request, Response, SignedIn, Staff }
 import server/verbs { Verbs }
 import ./dating { Proposal }
 import ./measurement { Measurement, Scored }
-import ./rings { Year }
+import ./rings { Series, Year, Years }
 import ./sample { Acceptance, Sample }
 import ./scoring
 import ./state { database }
@@ -34,8 +34,9 @@ fn show_alignment(_: SignedIn<Text>, request: Request, id: Str) -> ReportView {
   })
 }
 
-// The lead names the date that they saw, in case the proposal has changed since.
-data Agreed is Json { first_year: Year }
+// The lead names the dates that they saw, in case the proposal has changed since. A correction can
+// move the last year and leave the first.
+data Agreed is Json { first_year: Year, last_year: Year? }
 
 // The reference may have changed since the proposal too, so the sample is scored again.
 fn accept(lead: Staff<Text>, request: Request, id: Str, agreed: Agreed) -> Response {
@@ -43,16 +44,12 @@ fn accept(lead: Staff<Text>, request: Request, id: Str, agreed: Agreed) -> Respo
   database.write(request, lead, (state, tx) => {
     var sample = state.sample(id)
     (measurement, proposal) = proposal_of(sample)
-    fresh = scoring.confirm(prepared, measurement)
-    if fresh.reference_version != state.reference_version {
-      fail error.conflict("the reference has just changed, so try again", code: "try_again")
-    }
-
-    still_holds = fresh.finding is :proposed(now) and now.series == proposal.series
-    if not still_holds or proposal.series.first_year != agreed.first_year {
-      fail error.conflict("the reference doesn't give it that date", code: "proposal_changed")
-    }
-
+    check_dates(
+      proposal.series,
+      agreed,
+      scoring.confirm(prepared, measurement),
+      state.reference_version,
+    )
     sample.stage = :accepted(Acceptance {
       series: proposal.series,
       measured_by: measurement.by,
@@ -62,6 +59,27 @@ fn accept(lead: Staff<Text>, request: Request, id: Str, agreed: Agreed) -> Respo
     state.samples.put(id, sample)
     http.json_of(200, views.detail(id, sample))
   })
+}
+
+fn check_dates(series: Series, agreed: Agreed, fresh: Scored, reference_version: Int) {
+  // It passes just if these are the years that the lead saw, and today's reference gives them too.
+  claim succeeds
+    == (series.first_year == agreed.first_year
+      and (agreed.last_year is none
+        or agreed.last_year == series.first_year + series.widths.size - 1)
+      and fresh.reference_version == reference_version
+      and fresh.finding is :proposed(proposal)
+      and proposal.series == series)
+
+  if fresh.reference_version != reference_version {
+    fail error.conflict("the reference has just changed, so try again", code: "try_again")
+  }
+
+  Years { first, last } = series.years()
+  still_holds = fresh.finding is :proposed(now) and now.series == series
+  if not still_holds or first != agreed.first_year or last != (agreed.last_year else last) {
+    fail error.conflict("the reference doesn't give it that date", code: "proposal_changed")
+  }
 }
 
 fn proposal_of(sample: Sample) -> (Measurement, Proposal) {

@@ -1,7 +1,8 @@
 import tasks
-import server/scenarios
+import server/scenarios { wait }
 import ./lab {
-  accept_as, anchor, hire, lead_with_reference, measure, refusal, register, signed_in, with_server,
+  accept_as, anchor, correct, hire, lead_with_reference, measure, refusal, register, signed_in,
+  true_rings, with_server,
 }
 import ./wood
 
@@ -49,6 +50,29 @@ test "a proposal that a later anchor makes ambiguous can't be accepted" {
     _ = anchor(lead, "lookalike", 1000, wood.tree(101, 1700, 300, signal: 0.9))
     expect accept_as(lead, oak, 1750).status() == 409
     expect lead.get("/reference").int_at("series") == 2
+  })
+}
+
+test "a proposal whose last year has changed since the lead saw it can't be accepted" {
+  with_server(() => {
+    lead = signed_in("lead")
+    (ann, bo, oak) = (hire(lead, "ann"), hire(lead, "bo"), register(lead, "oak"))
+    _ = anchor(lead, "older", 1500, wood.tree(100, 1500, 200, signal: 0.9))
+
+    // Nothing can show the mistake until the reference reaches it.
+    tree = wood.tree(1, 1600, 220)
+    seen = measure(ann, oak, wood.overlooking(tree, 160))
+    expect seen.json_at("years") == `{"first":1600,"last":1818}`
+    _ = anchor(lead, "younger", 1700, wood.tree(101, 1700, 200, signal: 0.9))
+    wait(5s)
+    sent = bo.post("/claims", "")
+    expect correct(bo, sent, true_rings(sent, tree)).json_at("years")
+      == `{"first":1600,"last":1819}`
+
+    path = "/samples/{oak}/accept"
+    expect refusal(lead.post(path, `{"first_year":1600,"last_year":1818}`))
+      == "409 proposal_changed"
+    expect lead.post(path, `{"first_year":1600,"last_year":1819}`).status() == 200
   })
 }
 
