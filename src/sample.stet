@@ -39,6 +39,8 @@ pub fn Sample.status(self) -> Status {
 
 // The series that's proposed or accepted.
 pub fn Sample.dated_series(self) -> Series? {
+  claim (result is not none) == (@status() is :proposed | :accepted)
+
   match @stage {
     :measured(Scored { finding: :proposed(proposal), .. }) => proposal.series
     :accepted(acceptance) => acceptance.series

@@ -3,7 +3,8 @@ import json { Json }
 import ./alignment { Fit, Ranking }
 import ./breaks { Break }
 import ./dating { Reason, Report }
-import ./rings { Entry, Width, Widths, Years }
+import ./measurement { Scored }
+import ./rings { Entry, Stretch, Width, Widths, Years }
 import ./sample { Sample, Status }
 
 pub data SampleView {
@@ -46,6 +47,8 @@ fn of_ranking(ranking: Ranking) -> RankingView {
 }
 
 fn of_break(found: Break, widths: Widths) -> StretchView {
+  claim result.is_of(found.stretch, widths)
+
   StretchView {
     first_ring: found.stretch.start + 1,
     last_ring: found.stretch.end,
@@ -55,8 +58,29 @@ fn of_break(found: Break, widths: Widths) -> StretchView {
   }
 }
 
+spec fn StretchView.is_of(self, stretch: Stretch, widths: Widths) -> Bool {
+  @first_ring == stretch.start + 1
+    and @last_ring == stretch.end
+    and stretch.end <= widths.size
+    and @widths == widths[stretch.start..stretch.end]
+}
+
 // Everything but the whole series of widths.
 pub fn summary(id: Str, sample: Sample) -> SampleView {
+  // Only a proposed or accepted sample shows years, and they're its series'.
+  claim match sample.dated_series() {
+    some(series) => result.years is some(years)
+      and years.first == series.first_year
+      and years.last - years.first + 1 == series.widths.size
+    none => result.years is none and result.fit is none
+  }
+
+  claim if sample.stage is :measured(Scored { measurement, finding: :reexamine(found), .. }) {
+    result.stretch is some(shown) and shown.is_of(found.stretch, measurement.widths)
+  } else {
+    result.stretch is none
+  }
+
   var view = SampleView {
     id,
     label: sample.label,
@@ -90,6 +114,18 @@ pub fn summary(id: Str, sample: Sample) -> SampleView {
 }
 
 pub fn detail(id: Str, sample: Sample) -> SampleView {
+  claim identical(result, SampleView {
+    ..summary(id, sample),
+    widths: result.widths,
+    entries: result.entries,
+  })
+
+  claim if sample.stage is :accepted(acceptance) {
+    result.entries == some(acceptance.series.entries())
+  } else {
+    result.entries is none
+  }
+
   var view = summary(id, sample)
   match sample.stage {
     :unmeasured => {}
