@@ -1,4 +1,5 @@
 // Tests of the whole server: crashes, every route's access, and a search for broken rules.
+import json
 import server/access_test { Customer }
 import server/request_search
 import server/scenarios { TestClient, wait }
@@ -44,6 +45,26 @@ test "whatever fails, acknowledged work is kept, a retry is done once, and resco
   })
 }
 
+test "whatever fails, a correction is kept whole or not at all, and a retry is spliced in once" {
+  set_time_limit(5m)
+  with_server(() => {
+    lead = lead_with_reference()
+    (ann, bo, oak) = (hire(lead, "ann"), hire(lead, "bo"), register(lead, "oak"))
+    tree = wood.tree(1, 1750, 150)
+    first = wood.overlooking(tree, 70)
+    _ = measure(ann, oak, first)
+    sent = bo.post("/claims", "")
+
+    reply = simulate(() => correct(with_key(bo), sent, true_rings(sent, tree)))
+    saved = lead.get("/samples/{oak}").json_at("widths")
+    expect saved == json.encode(tree)
+      or (saved == json.encode(first) and reply.end is not :status(200))
+
+    expect correct(with_key(bo), sent, true_rings(sent, tree)).status() == 200
+    expect lead.get("/samples/{oak}").json_at("widths") == json.encode(tree)
+  })
+}
+
 fn with_key(client: TestClient) -> TestClient { client.with_header("idempotency-key", "k") }
 
 // There's one lab, which every test customer joins. This passes through each stage and uses each
@@ -59,7 +80,7 @@ fn set_up_lab(name: Str) -> Customer {
   _ = measure(first, oak, known)
   expect accept_as(lead, oak, 1800).status() == 200
   expect lead.post("/samples/{oak}/withdraw", "").status() == 200
-  expect accept_as(lead, oak, 1800).status() == 200
+  expect lead.post("/samples/{oak}/accept", `{"first_year":1800,"last_year":1929}`).status() == 200
 
   tree = wood.tree(1, 1805, 121, signal: 0.9)
   elm = register(lead, "{name} elm")
@@ -67,7 +88,11 @@ fn set_up_lab(name: Str) -> Customer {
   sent = second.post("/samples/{elm}/claim", "")
   expect correct(second, sent, true_rings(sent, tree)).status() == 200
   expect lead.post("/samples/{elm}/remeasure", "").status() == 200
-  _ = measure(first, elm, tree)
+  _ = measure(first, register(lead, "{name} yew"), tree)
+
+  // The same stretch is left open, so that the correction above works when it's replayed.
+  _ = measure(first, elm, wood.overlooking(tree, 60))
+  expect second.post("/samples/{elm}/claim", "").json_at("stretch") == sent.json_at("stretch")
 
   _ = register(lead, "{name} ash")
   expect first.post("/claims", "").status() == 200

@@ -1,3 +1,4 @@
+import tasks
 import server/scenarios { day, wait }
 import ./lab {
   correct, hire, lead_with_reference, measure, refusal, register, true_rings, widths_body,
@@ -120,6 +121,46 @@ test "a correction has to be the holder's, of the right stretch, and leave a val
     expect refusal(correct(bo, sent, wood.tree(2, 0, 4_900))) == "400 bad_series"
     expect correct(bo, sent, []).status() == 400
     expect lead.get("/samples/{oak}").json_at("stretch") == sent.json_at("stretch")
+  })
+}
+
+test "a late correction and a takeover at the same time don't both succeed" {
+  with_server(() => {
+    lead = lead_with_reference()
+    (ann, bo, oak) = (hire(lead, "ann"), hire(lead, "bo"), register(lead, "oak"))
+    tree = wood.tree(1, 1750, 200)
+    first = wood.overlooking(tree, 90)
+    _ = measure(ann, oak, first)
+    sent = bo.post("/claims", "")
+    wait(day)
+
+    statuses = simulate(only: [], () => tasks.map_index(2, at => {
+      if at == 0 { return correct(bo, sent, true_rings(sent, tree)).status() }
+      lead.post("/samples/{oak}/claim", "").status()
+    }))
+
+    expect statuses.sorted() == [200, 409]
+    expect lead.get("/samples/{oak}").json_at("widths")
+      == json.encode(if statuses[0] == 200 { tree } else { first })
+  })
+}
+
+test "two answers to one stretch at the same time aren't both spliced in" {
+  with_server(() => {
+    lead = lead_with_reference()
+    (ann, bo, oak) = (hire(lead, "ann"), hire(lead, "bo"), register(lead, "oak"))
+    var trees = List.filled(2, wood.tree(1, 1750, 200))
+    trees[1][90] = none
+    _ = measure(ann, oak, wood.overlooking(trees[0], 90))
+    sent = bo.post("/claims", "")
+
+    statuses = simulate(only: [], () => {
+      tasks.map_index(2, at => correct(bo, sent, true_rings(sent, trees[at])).status())
+    })
+
+    expect statuses.sorted() == [200, 409]
+    expect lead.get("/samples/{oak}").json_at("widths")
+      == json.encode(trees[if statuses[0] == 200 { 0 } else { 1 }])
   })
 }
 

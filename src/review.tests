@@ -115,6 +115,33 @@ test "a withdrawn series leaves the reference, and a rejected one goes back in t
   })
 }
 
+test "accepting while the only series that dates it is withdrawn has one outcome or the other" {
+  with_server(() => {
+    lead = signed_in("lead")
+    old_tree = anchor(lead, "anchor", 1700, wood.tree(100, 1700, 300, signal: 0.9))
+    oak = register(lead, "oak")
+    _ = measure(hire(lead, "ann"), oak, wood.tree(1, 1750, 150))
+
+    replies = simulate(only: [], () => tasks.map_index(2, at => {
+      if at == 0 {
+        accept_as(lead, oak, 1750)
+      } else {
+        lead.post("/samples/{old_tree}/withdraw", "")
+      }
+    }))
+
+    // The anchor may have been scored before the oak was accepted, but it isn't left that way.
+    wait(5s)
+    statuses = [oak, old_tree].map(id => lead.get("/samples/{id}").text_at("status"))
+    expect replies[1].status() == 200
+    if replies[0].status() == 200 {
+      expect statuses == ["accepted", "proposed"]
+    } else {
+      expect replies[0].status() == 409 and statuses == ["undated", "undated"]
+    }
+  })
+}
+
 test "two proposals that can't both stand aren't both accepted, even at the same time" {
   with_server(() => {
     lead = lead_with_reference()
