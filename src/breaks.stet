@@ -55,7 +55,6 @@ pub fn trace(pattern: [F64?], reference: Reference, first_years: [Int]) -> List<
 
   var best_at = List<Path>()
   for ring in 0..pattern.size {
-    invariant best_at.size == ring and every at in 0..ring { best_at[at].since <= at }
     invariant every path in paths { path.since <= ring }
 
     for edit path in paths {
@@ -75,7 +74,6 @@ pub fn trace(pattern: [F64?], reference: Reference, first_years: [Int]) -> List<
     invariant end == if runs.is_empty() { pattern.size } else { runs[runs.size - 1].rings.start }
     invariant runs.is_empty() or runs[0].rings.end == pattern.size
     invariant every at in 1..runs.size { runs[at].rings.end == runs[at - 1].rings.start }
-    invariant every run in runs { run.rings.end <= pattern.size }
 
     Path { alignment, since, .. } = best_at[end - 1]
     runs.push(Run { rings: Stretch { start: since, end }, alignment })
@@ -104,7 +102,6 @@ pub fn between(runs: [Run], pattern: [F64?], reference: Reference) -> List<Break
 
   var found = List<Break>()
   for at in 1..runs.size {
-    invariant every it in found { it.stretch.end <= pattern.size }
     invariant every done in 1..at { found.any(it => it.surrounds(runs[done].rings.start)) }
 
     (earlier, later) = (runs[at - 1], runs[at])

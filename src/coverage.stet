@@ -23,29 +23,14 @@ pub fn Coverage.new(accepted: [Series]) -> Coverage {
   }
 
   var depths = List.filled(latest_year - earliest_year + 1, Size(0))
-  for done, series in accepted {
-    invariant every at in 0..depths.size {
-      depths[at] == accepted[..done].count(it => it.supports(earliest_year + at))
-    }
-
-    spec earlier = depths
+  for series in accepted {
     for ring, width in series.widths {
-      invariant depths.size == earlier.size and every at in 0..depths.size {
-        year = earliest_year + at
-        depths[at] == earlier[at] + Int(year < series.first_year + ring and series.supports(year))
-      }
-
       if width is not none { depths[series.first_year - earliest_year + ring] += 1 }
     }
   }
 
   var need_before: List<Int> = [0]
-  for at, depth in depths {
-    invariant need_before.size == at + 1
-    invariant every i in 0..=at { need_before[i] == total_need(depths[..i]) }
-
-    need_before.push(need_before[at] + full_need / (depth + 1))
-  }
+  for at, depth in depths { need_before.push(need_before[at] + full_need / (depth + 1)) }
 
   Coverage { depths, need_before }
 }

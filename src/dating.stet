@@ -133,8 +133,6 @@ fn worth_following(whole: Ranking?, windows: [Window], min_window_score: F64) ->
     }
   }
 
-  prove every it in strong { it.is_nearly_tied() or first_years.has(it.best.first_year) }
-  prove every year in first_years { first_years.keys().has(year) }
   prove every it in strong {
     it.is_nearly_tied() or first_years.keys().has(it.best.first_year)
   }

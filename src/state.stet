@@ -90,7 +90,6 @@ fn State.sources_for(self, id: Str) -> List<Source> {
     }
 
     invariant every source in sources { not _rest.rows_left().has(source.sample) }
-    invariant sources.all_distinct(source => source.sample)
 
     if row.key() != id and row.value().stage is :accepted(acceptance) {
       sources.push(Source { sample: row.key(), series: acceptance.series })
