@@ -4,7 +4,7 @@ import ./lab {
   correct, hire, lead_with_reference, measure, refusal, register, true_rings, widths_body,
   with_server,
 }
-import ./rings { Years }
+import ./rings { Widths, Years }
 import ./wood
 
 with scenarios
@@ -161,6 +161,21 @@ test "two answers to one stretch at the same time aren't both spliced in" {
     expect statuses.sorted() == [200, 409]
     expect lead.get("/samples/{oak}").json_at("widths")
       == json.encode(trees[if statuses[0] == 200 { 0 } else { 1 }])
+  })
+}
+
+test "a sample whose inner rings match nowhere is queued by its outer ones" {
+  with_server(() => {
+    lead = lead_with_reference()
+    oak = register(lead, "oak", Years { first: 1000, last: 1199 })
+    _ = register(lead, "elm", Years { first: 1650, last: 1849 })
+
+    // The inner rings are wide in the narrow years, so they can't fit their own by chance.
+    inner = wood.tree(2, 1750, 80).map(width => width.map(it => Width(3_000_000 / it)))
+    widths: Widths = inner + wood.tree(1, 1830, 150)
+    expect measure(hire(lead, "ann"), oak, widths).int_at("stretch.first_ring") == 1
+    queue = lead.get("/queue")
+    expect [0, 1].map(at => queue.text_at("samples.{at}.label")) == ["elm", "oak"]
   })
 }
 

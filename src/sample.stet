@@ -125,6 +125,18 @@ pub fn Sample.lend_to(edit self, technician: Str, now: Moment) -> Bool {
 pub fn Sample.likely_years(self) -> Years? {
   claim if @status() is not :reexamine { result == @estimate }
 
+  // The rings before the stretch place it, or those after if nothing before it matched.
+  claim if @stage is :measured(Scored { measurement, finding: :reexamine(found), .. }) {
+    if (found.before else found.after) is some(first)
+        and -20_000 <= first <= 10_000 - measurement.widths.size {
+      result is some(years)
+        and years.first == first
+        and years.last == first + measurement.widths.size - 1
+    } else {
+      result == @estimate
+    }
+  }
+
   if @stage is :measured(scored)
       and scored.finding is :reexamine(found)
       and (found.before else found.after) is some(first_year)

@@ -54,6 +54,20 @@ test "a sample's sources are all the other accepted series" {
   expect state.sources_for("c").map(it => it.sample) == ["a", "b"]
 }
 
+test "a year's depth counts every accepted series, and no other sample" (rows: List<(u8, Bool)>) {
+  var state = State {}
+  for at, (first_year, is_accepted) in rows {
+    sample = if is_accepted { accepted(first_year, [5, none, 6]) } else { measured("bo", [5, 6]) }
+    state.samples.put("{at}", Sample { ..sample, label: "{at}" })
+  }
+
+  spans = state.coverage().spans()
+  for year in 0..260 {
+    expect (spans.first_where(it => it.first <= year <= it.last)?.depth else 0)
+      == rows.count(((first, is_accepted)) => is_accepted and year - Int(first) is 0 | 2)
+  }
+}
+
 fn held_by(holder: Str, left: Duration, sample: Sample = Sample { label: "oak" }) -> Sample {
   Sample { ..sample, lease: Lease { technician: holder, until: Moment.epoch() + left } }
 }
