@@ -25,8 +25,9 @@
 3. An accepted series has exactly one entry for each consecutive year, with missing rings marked.
 4. Nothing is in the reference unless the lead scientist accepted it, with the dates that they saw.
 5. Nobody is asked to check a sample that they measured first, and a check changes only the rings
-   that were sent back.
+   that were sent back. The record of who measured it first stays.
 6. Two technicians never hold the same sample, and widths that were acknowledged survive a crash.
+7. A sample can't go round the technicians forever, unless the lead starts it again.
 
 ## Other rules
 - It serves one lab: every member sees every sample. The lead may also work as a technician.

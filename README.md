@@ -81,22 +81,44 @@ carry an `Idempotency-Key`.
 
 ## What's proved, and what isn't
 
-Proved:
-- The reference that a sample's id is scored against is never made from a series with that id. The
-  series picked for it are all accepted ones.
-- Dates come only from a fit that scores 6 or more, with every other scored position of the whole
-  series under 80% of that. Working out the scores, and noticing a jump, are only tested.
-- An accepted series lists one entry for each consecutive year, with just its missing rings marked.
-- Apart from a new anchor, a series is accepted exactly as it was proposed, and never edited.
-- Splicing in a correction changes no ring outside the stretch.
-- Granting a claim never takes a sample from its holder early, or gives it to the one who measured it.
+### Proved of the stored data, for every route and background job
+Each of these is also checked on every change.
+- Only the lead adds, removes or describes a sample, discards its widths, or changes the reference.
+- Apart from a new anchor, a series is accepted exactly as it was proposed, and never edited. The
+  acceptance names the lead who made it.
+- A sample's first widths come from its holder (or for an anchor, the lead), under their own name.
+  That name stays until the lead discards the widths, and they never hold the sample meanwhile.
+- After that, widths change only inside the stretch that was sent back, and only by the second
+  technician who holds it.
+- A stretch stays as it is until it's answered, or the lead discards the widths. Each answer leaves
+  fewer rings unchecked, so a sample can't circulate forever unless the lead starts it again.
+- Until a claim runs out, only its holder or the lead can change the sample.
 
-Checked on every change: only the lead changes the catalog or the reference, a technician holds one
-sample and can't change another's, and nobody holds a sample that they measured.
+These proofs assume that the data was saved by this program, and that the server library rightly
+says who is calling and what their role is. They would also hold of a server that refused every
+request, so tests show that valid ones are accepted.
 
-Only tested: that routes pass the right sample and stretch to the above, the order of the queue,
-rescoring, access to routes, simultaneous requests, and surviving crashes and disk failures.
+### Proved of the functions that the routes call
+| What's proved | Where the proof stops |
+|-|-|
+| The reference for a sample is made from every other accepted series, once each, and from nothing else. Its pattern is their yearly mean, scaled, with a value for just the years in which one has a measured ring | That a route passes the right sample's id is only tested. So is the arithmetic that turns widths into a pattern, and scales it |
+| Dates come only from a fit that scores 6 or more over 40 rings or more, with every other scored position of the whole series under 80% of that | The scores, and that no position is skipped, are tested against a plain search |
+| A series that's seen to jump gets no dates, and each jump is inside a stretch. One of those is sent back, unless each is half reexamined already. The alignments picked to follow include every window's strong, clear match | Following them, and so whether a real jump is seen, is only tested: against a plain search, and by the table below |
+| A correction is spliced in exactly, and refused only if the series would be invalid. Its rings are marked as reexamined, and every other mark stays with its ring | That the saved rings are the ones in the request is only tested |
+| The check before accepting passes just if the lead named the proposal's first year (and its last, if they gave one), and a score against the current reference gives the same series | That the route makes this check, with a fresh score, is only tested |
+| An accepted series is shown with one entry for each consecutive year, and just its missing rings marked. A sample shows years only if it's proposed or accepted, and a stretch shows the rings that were sent back | Writing that as JSON, and the alignment report, are only tested |
+| A claim is granted, for 24 hours, just if the sample has work for that member and nobody else's claim is running | That a member holds only one sample is checked on every change |
+| The queue lists just the samples that a member may claim, by the mean need of their likely years, and equals by id. A year's depth is the number of given series with a measured ring in it | That it's given just the accepted series, that ids go oldest first, and that `POST /claims` takes the first are only tested |
 
+### Only tested
+- The routes of the queue, against a plain list on generated days in the lab.
+- Rescoring after the reference changes.
+- Who can use each route, and that generated requests cause no panic and break no rule.
+- Simultaneous claims, corrections, acceptances and withdrawals.
+- That acknowledged widths, corrections and acceptances survive crashes and disk failures.
+- The largest sample against the longest reference, through the built server.
+
+### How well it matches
 Matching is statistical, and has been measured only on simulated trees. This is how 1,000 trees of
 150 rings fared against a 2,000-year reference that they correlate with at about 0.6. A test fails if
 any row gets worse.
