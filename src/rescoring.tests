@@ -1,7 +1,8 @@
 import tasks
 import server/scenarios { TestClient, becomes_true, wait }
 import ./lab {
-  accept_as, anchor, hire, lead_with_reference, measure, register, widths_body, with_server,
+  accept_as, anchor, hire, lead_with_reference, measure, register, signed_in, widths_body,
+  with_server,
 }
 import ./measurement { Measurement }
 import ./rings { Series }
@@ -79,5 +80,23 @@ test "rescoring goes on to the next sample after one is taken from under it" {
     })
 
     expect status_of(lead, oak) == "unmeasured" and status_of(lead, elm) == "proposed"
+  })
+}
+
+test "a sound sample in thin years keeps its dates when sound series deepen other years" {
+  with_server(() => {
+    lead = signed_in("lead")
+    _ = anchor(lead, "alone", 1000, wood.tree(800_000, 1000, 350, signal: 0.4))
+    oak = register(lead, "oak")
+    reply = measure(hire(lead, "ann"), oak, wood.tree(2, 1050, 250, signal: 0.4))
+    expect reply.int_at("years.first") == 1050
+
+    for n in 0..12 {
+      _ = anchor(lead, "later {n}", 1200, wood.tree(900_000 + n, 1200, 800, signal: 0.4))
+    }
+
+    wait(5s)
+    expect status_of(lead, oak) == "proposed"
+    expect accept_as(lead, oak, 1050).status() == 200
   })
 }
