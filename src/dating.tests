@@ -1,3 +1,4 @@
+import ./rings { Years }
 import ./wood
 
 fn verdict_on(widths: Widths, reference: Reference) -> Verdict {
@@ -175,4 +176,40 @@ test "among millions of positions, a window that matches by chance sends nothing
 
   // Most of this one's rings are older than the reference, so nothing there holds them in place.
   expect verdict_on(wood.tree(seed, -17_800, 3_000), reference).first_year() == -17_800
+}
+
+// One tree of the years 1000 to 1399, and `depth` others that all cover `deep`. The trees have only
+// as much in common as the samples do with them.
+fn uneven_forest(depth: Int, deep: Years) -> Reference {
+  alone = wood.source("alone", 1000, wood.tree(800_000, 1000, 400, signal: 0.4))
+  Reference(
+    [alone] + List.filled_by(depth, n => {
+      widths = wood.tree(900_000 + n, deep.first, deep.last - deep.first + 1, signal: 0.4)
+      wood.source("deep {n}", deep.first, widths)
+    })
+  )
+}
+
+test "wherever sound series deepen the reference, sound and faulty samples both fare better" {
+  set_time_limit(120s)
+  deep = each(
+    Years { first: 1200, last: 1999 },
+    Years { first: 400, last: 1199 },
+    Years { first: 1150, last: 1249 },
+  )
+
+  references = [uneven_forest(0, deep), uneven_forest(each(4, 40), deep)]
+  sound = List.filled_by(100, seed => wood.tree(seed, 1075, 250, signal: 0.4))
+  sent_back = references.map(it => sound.count(tree => verdict_on(tree, it) is :broken(_)))
+  expect sent_back[1] < sent_back[0]
+  dated = references.map(it => sound.count(tree => verdict_on(tree, it).first_year() == 1075))
+  expect dated[1] > dated[0]
+
+  // The mistake is in a year that stays thin for some of these, and becomes deep for the others.
+  caught = references.map(reference => sound.count(tree => {
+    verdict_on(wood.overlooking(tree, 90), reference) is :broken(found)
+      and found.any(it => it.stretch.start < 90 < it.stretch.end)
+  }))
+
+  expect caught[1] > caught[0]
 }
