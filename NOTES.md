@@ -36,6 +36,7 @@
 - A series is seen to jump if its rings, taken one by one, are explained clearly better by changing
   alignment part way. One window that fits best elsewhere isn't enough, since chance does that to
   sound wood too.
+- A year counts for less in a match if few series support it.
 - A missing ring is left out of scoring, and doesn't count as support for its year.
 - The queue rates a sample by the mean of 1 / (1 + the number of series) over its likely years. Those
   are the years that it matched if it was sent back, and otherwise the lead's estimate. Samples with

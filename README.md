@@ -101,7 +101,7 @@ request, so tests show that valid ones are accepted.
 ### Proved of the functions that the routes call
 | What's proved | Where the proof stops |
 |-|-|
-| The reference for a sample is made from every other accepted series, once each, and from nothing else. Its pattern is their yearly mean, scaled, with a value for just the years in which one has a measured ring | That a route passes the right sample's id is only tested. So is the arithmetic that turns widths into a pattern, and scales it |
+| The reference for a sample is made from every other accepted series, once each, and from nothing else. Its pattern is their yearly mean, damped where they're few and then scaled, with a value for just the years in which one has a measured ring | That a route passes the right sample's id is only tested. So is the arithmetic that turns widths into a pattern, and scales it |
 | Dates come only from a fit that scores 6 or more over 40 rings or more, with every other scored position of the whole series under 80% of that | The scores, and that no position is skipped, are tested against a plain search |
 | A series that's seen to jump gets no dates, and each jump is inside a stretch. One of those is sent back, unless each is half reexamined already. The alignments picked to follow include every window's strong, clear match | Following them, and so whether a real jump is seen, is only tested: against a plain search, and by the table below |
 | A correction is spliced in exactly, and refused only if the series would be invalid. Its rings are marked as reexamined, and every other mark stays with its ring | That the saved rings are the ones in the request is only tested |
@@ -113,6 +113,7 @@ request, so tests show that valid ones are accepted.
 ### Only tested
 - The routes of the queue, against a plain list on generated days in the lab.
 - Rescoring after the reference changes.
+- That sound series make the matching better, whichever years they deepen.
 - Who can use each route, and that generated requests cause no panic and break no rule.
 - Simultaneous claims, corrections, acceptances and withdrawals.
 - That acknowledged widths, corrections and acceptances survive crashes and disk failures.

@@ -2,6 +2,11 @@
 import ./pattern { Pattern }
 import ./rings { Series, Year }
 
+// Each year's mean takes in this many imaginary series that show normal growth. A thin year's is
+// mostly its trees' own noise, and would otherwise swing the widest, and outweigh the deep years.
+// This many suits trees that correlate with each other at 0.4.
+const padding = 1.5
+
 // An accepted series, and the id of the sample that it was measured from.
 pub data Source { sample: Text, series: Series }
 
@@ -15,7 +20,7 @@ pub type Reference {
 pub fn Reference.new(sources: [Source]) -> Reference {
   claim result.samples == sources.map(source => source.sample)
 
-  // The pattern is the mean of these series, scaled.
+  // The pattern is the padded mean of these series, scaled.
   claim identical(
     result.pattern,
     pattern.standardized(yearly_means(sources, result.first_year, result.pattern.size)),
@@ -66,13 +71,13 @@ fn yearly_means(sources: [Source], first_year: Int, years: Size) -> Pattern {
   }
 
   List.filled_by(years, at => {
-    if counts[at] > 0 { some(sums[at] / F64(counts[at])) } else { none }
+    if counts[at] > 0 { some(sums[at] / (F64(counts[at]) + padding)) } else { none }
   })
 }
 
 spec fn mean_in(sources: [Source], year: Int) -> F64? {
   count = count_in(sources, year)
-  if count > 0 { sum_in(sources, year) / F64(count) } else { none }
+  if count > 0 { sum_in(sources, year) / (F64(count) + 1.5) } else { none }
 }
 
 spec fn count_in(sources: [Source], year: Int) -> Int {
