@@ -190,3 +190,14 @@ test "a stretch is queued by the years that its sample matched, and not by the e
     expect [0, 1, 2].map(at => queue.text_at("samples.{at}.label")) == ["elm", "oak", "ash"]
   })
 }
+
+test "a mistyped width doesn't hide an overlooked ring somewhere else" {
+  with_server(() => {
+    lead = lead_with_reference()
+    var widths = wood.overlooking(wood.tree(4, 1750, 150, signal: 0.5), 30)
+    widths[100] = 10
+    reply = measure(hire(lead, "ann"), register(lead, "oak"), widths)
+    expect reply.text_at("status") == "reexamine"
+    expect reply.int_at("stretch.first_ring") <= 30 < reply.int_at("stretch.last_ring")
+  })
+}
