@@ -17,3 +17,25 @@ test "every measured ring gets a number, and no missing ring does" (widths: List
   expect values.map(it => it is none) == widths.map(it => it is none)
   expect values.filter_map(it => it).all(value => value.abs() <= 3.0)
 }
+
+type Ring = Int where 0 <= it < 150
+
+test "whatever width one ring is given, the others keep their pattern" (
+  seed: u8,
+  odd: Ring,
+  width: Width,
+) {
+  var widths = wood.tree(seed, 1800, 150)
+  before = of_widths(widths)
+  widths[odd] = width
+
+  var squares = 0.0
+  for at, value in of_widths(widths) {
+    if at != odd and value is some(now) and before[at] is some(was) {
+      squares += (now - was).powi(2)
+    }
+  }
+
+  // They move by less than half a standard deviation, on average.
+  expect (squares / 149.0).sqrt() < 0.5
+}
