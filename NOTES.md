@@ -37,6 +37,8 @@
   alignment part way. One window that fits best elsewhere isn't enough, since chance does that to
   sound wood too.
 - A year counts for less in a match if few series support it.
+- A freak or mistyped width counts in a match as an ordinary extreme one. It's stored as it was sent,
+  and isn't sent back.
 - A missing ring is left out of scoring, and doesn't count as support for its year.
 - The queue rates a sample by the mean of 1 / (1 + the number of series) over its likely years. Those
   are the years that it matched if it was sent back, and otherwise the lead's estimate. Samples with

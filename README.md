@@ -114,6 +114,7 @@ request, so tests show that valid ones are accepted.
 - The routes of the queue, against a plain list on generated days in the lab.
 - Rescoring after the reference changes.
 - That sound series make the matching better, whichever years they deepen.
+- That one freak or mistyped width leaves the other rings' pattern much as it was.
 - Who can use each route, and that generated requests cause no panic and break no rule.
 - Simultaneous claims, corrections, acceptances and withdrawals.
 - That acknowledged widths, corrections and acceptances survive crashes and disk failures.

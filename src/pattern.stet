@@ -11,19 +11,59 @@ const trend_reach = 10
 // One freak ring, or a typing slip, counts for no more than this many standard deviations.
 const outlier_limit = 3.0
 
+// A ring is a freak if it's this many standard deviations from its neighbors. They're estimated
+// roughly, so a lower limit would catch ordinary rings.
+const freak_limit = 6.0
+
+// Widths are taken to vary by at least 10%, or a long run of equal ones would make freaks of all
+// the rest.
+const least_spread = 0.1
+
 pub fn of_widths(widths: [Width?]) -> Pattern {
   claim never panics
   claim result.size == widths.size
   claim every at in 0..widths.size { (result[at] is none) == (widths[at] is none) }
 
   logs = widths.map(width => width.map(it => F64(it).ln()))
-  standardized(without_carryover(without_trend(logs)))
+  standardized(without_carryover(without_trend(without_freaks(logs))))
+}
+
+// Pulls each freak in toward its neighbors. Left as it is, it would bend the trend and swell the
+// standard deviation, which flattens every other ring.
+fn without_freaks(values: [F64?]) -> Pattern {
+  gaps = List.filled_by(values.size, at => gap_from_neighbors(values, at))
+  sizes = gaps.filter_map(gap => gap.map(it => it.abs())).sorted_by(size => size)
+
+  // Freaks don't move the median, which for ordinary rings is two thirds of a standard deviation.
+  spread = max(1.5 * (sizes.get(sizes.size / 2) else 0.0), least_spread)
+  limit = outlier_limit * spread
+  List.filled_by(values.size, at => {
+    value = try values[at]
+    if gaps[at] is some(gap) and gap.abs() > freak_limit * spread {
+      return some(value - gap + if gap > 0.0 { limit } else { -limit })
+    }
+
+    some(value)
+  })
+}
+
+// Returns none for a missing ring, or one with no measured neighbors.
+fn gap_from_neighbors(values: [F64?], at: Int) -> F64? {
+  value = try values[at]
+  nearby = around(values, at)
+  others = nearby.count(it => it is not none) - 1
+  if others == 0 { return none }
+  value - (nearby.sum(it => it else 0.0) - value) / F64(others)
+}
+
+fn around(values: [F64?], at: Int) -> [F64?] {
+  values[max(at - trend_reach, 0)..min(at + trend_reach + 1, values.size)]
 }
 
 fn without_trend(values: [F64?]) -> Pattern {
   List.filled_by(values.size, at => {
     value = try values[at]
-    nearby = values[max(at - trend_reach, 0)..min(at + trend_reach + 1, values.size)]
+    nearby = around(values, at)
     some(value - nearby.sum(it => it else 0.0) / F64(nearby.count(it => it is not none)))
   })
 }

@@ -39,3 +39,11 @@ test "whatever width one ring is given, the others keep their pattern" (
   // They move by less than half a standard deviation, on average.
   expect (squares / 149.0).sqrt() < 0.5
 }
+
+test "a long run of equal widths doesn't flatten the rest" {
+  tree = wood.tree(1, 1800, 60)
+  alone = of_widths(tree)
+  after_run = copy of_widths(List.filled(200, tree[0]) + tree)[200..]
+  is_wide = [alone, after_run].map(values => values.map(it => it is some(value) and value > 0.0))
+  expect List.filled_by(60, at => at).count(at => is_wide[0][at] == is_wide[1][at]) >= 54
+}
