@@ -71,3 +71,13 @@ test "technicians who claim at once get different samples" {
     expect replies.filter(it => it.status() == 200).map(it => it.text_at("id")).sorted() == ids
   })
 }
+
+test "an estimate that runs into the future doesn't go ahead of one that reaches bare years" {
+  with_server(() => {
+    lead = signed_in("lead")
+    _ = anchor(lead, "living", 1800, wood.tree(1, 1800, 228))
+    _ = register(lead, "open-ended", Years { first: 1950, last: 9999 })
+    _ = register(lead, "half bare", Years { first: 1750, last: 1849 })
+    expect lead.post("/claims", "").text_at("label") == "half bare"
+  })
+}
