@@ -12,13 +12,20 @@ with scenarios
 
 type Member = lead | ann | bo
 
-// These overlap each other and the first anchor's years, 1700 to 1999, in different ways.
+// A scene begins in March, and never waits until the next year.
+const this_year = 2027
+
+// These overlap each other, the first anchor's years (1700 to 1999) and the future in different
+// ways.
 table Era  | first: Int | last: Int {
   bare     | 1000       | 1099
   early    | 1650       | 1849
   middle   | 1800       | 1899
   late     | 1900       | 1999
   one_year | 1949       | 1949
+  living   | 1990       | 2027
+  or_later | 1990       | 2100
+  future   | 2028       | 9999
 }
 
 fn Era.years(self) -> Years { Years { first: @first, last: @last } }
@@ -66,7 +73,8 @@ fn Model.need(self, piece: Piece) -> F64 {
     piece.estimate else return -1.0
   }
 
-  needs = List.filled_by(years.last - years.first + 1, at => {
+  if years.first > this_year { return -1.0 }
+  needs = List.filled_by(min(years.last, this_year) - years.first + 1, at => {
     1.0 / F64(1 + @supported.count(it => it.first <= years.first + at <= it.last))
   })
 
@@ -107,7 +115,7 @@ fn Model.take_step(edit self, step: Step, clients: [TestClient]) {
       estimate = era.map(it => it.years())
       @pieces.push(Piece { id: register(lead, "sample {@pieces.size}", estimate), estimate })
     }
-    :anchor(era) => {
+    :anchor(era) => if era.last <= this_year {
       widths = wood.tree(200 + @supported.size, era.first, era.last - era.first + 1, signal: 0.9)
       _ = anchor(lead, "anchor {@supported.size}", era.years().first, widths)
       @supported.push(era.years())
