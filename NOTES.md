@@ -41,8 +41,8 @@
   and isn't sent back.
 - A missing ring is left out of scoring, and doesn't count as support for its year.
 - The queue rates a sample by the mean of 1 / (1 + the number of series) over its likely years. Those
-  are the years that it matched if it was sent back, and otherwise the lead's estimate. Samples with
-  neither come last, and equals go oldest first.
+  are the years that it matched if it was sent back, and otherwise the lead's estimate, up to the
+  current year. Samples with no such years come last, and equals go oldest first.
 - A member holds one claim. Claiming again renews it. After 24 hours someone else may take it over,
   and until they do, its holder can still submit.
 - A sample's breaks are sent back one at a time, from the pith outward. A stretch isn't sent if half

@@ -5,6 +5,7 @@ import server/http { Request, Response, SignedIn }
 import server/saved_state { Tx }
 import server/verbs { Verbs }
 import ./coverage { Coverage }
+import ./rings
 import ./sample { Status }
 import ./state { State, database, lead_role }
 import ./views { SampleView }
@@ -24,7 +25,9 @@ fn ranked(state: State, coverage: Coverage, technician: Str, now: Moment) -> Lis
   }
 
   claim every later in 0..result.size {
-    every earlier in 0..later { goes_first(state, coverage, result[earlier], result[later]) }
+    every earlier in 0..later {
+      goes_first(state, coverage, result[earlier], result[later], now)
+    }
   }
 
   open = rated(state, coverage, :unmeasured, technician, now)
@@ -41,7 +44,7 @@ fn rated(
   now: Moment,
 ) -> List<(Int, Text)> {
   claim every (key, id) in result {
-    is_waiting(state, id, status, technician, now) and key == -need_of(state, coverage, id)
+    is_waiting(state, id, status, technician, now) and key == -need_of(state, coverage, id, now)
   }
 
   claim every id: Text {
@@ -51,7 +54,7 @@ fn rated(
   var open = List<(Int, Text)>()
   for row in state.samples.all_with_key(it => it.status, status.name) {
     invariant every (key, id) in open {
-      is_waiting(state, id, status, technician, now) and key == -need_of(state, coverage, id)
+      is_waiting(state, id, status, technician, now) and key == -need_of(state, coverage, id, now)
     }
 
     invariant every id: Text {
@@ -62,7 +65,8 @@ fn rated(
 
     sample = row.value()
     if not sample.is_open_to(technician, now) { continue }
-    need = if sample.likely_years() is some(years) { coverage.need(years) } else { 0 }
+    likely = sample.likely_years(rings.year_of(now))
+    need = if likely is some(years) { coverage.need(years) } else { 0 }
     open.push((-need, row.key()))
   }
 
@@ -73,14 +77,14 @@ spec fn is_waiting(state: State, id: Text, status: Status, technician: Str, now:
   state.samples.row(id) is some(it) and it.status() == status and it.may_go_to(technician, now)
 }
 
-spec fn goes_first(state: State, coverage: Coverage, a: Text, b: Text) -> Bool {
-  (need_a, need_b) = (need_of(state, coverage, a), need_of(state, coverage, b))
+spec fn goes_first(state: State, coverage: Coverage, a: Text, b: Text, now: Moment) -> Bool {
+  (need_a, need_b) = (need_of(state, coverage, a, now), need_of(state, coverage, b, now))
   need_a > need_b or (need_a == need_b and a <= b)
 }
 
-spec fn need_of(state: State, coverage: Coverage, id: Text) -> Int {
+spec fn need_of(state: State, coverage: Coverage, id: Text, now: Moment) -> Int {
   sample = state.samples.row(id) else return 0
-  if sample.likely_years() is some(years) { coverage.mean_need(years) } else { 0 }
+  if sample.likely_years(rings.year_of(now)) is some(years) { coverage.mean_need(years) } else { 0 }
 }
 
 const most_shown = 200

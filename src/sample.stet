@@ -1,6 +1,6 @@
 // A piece of wood, and how far the lab has got with it.
 import ./measurement { Scored }
-import ./rings { Series, Years }
+import ./rings { Series, Year, Years }
 
 pub type Label = Text where 1 <= it.char_count() <= 80 and not it.is_blank()
 
@@ -120,9 +120,21 @@ pub fn Sample.lend_to(edit self, technician: Str, now: Moment) -> Bool {
   true
 }
 
-// The years that work on this sample would probably add to the reference. Once part of it has
-// matched, that's a better guide than the estimate.
-pub fn Sample.likely_years(self) -> Years? {
+// The years that work on this sample would probably add to the reference.
+pub fn Sample.likely_years(self, this_year: Year) -> Years? {
+  // No ring is from the future, however bare those years look.
+  claim every year: Int {
+    (result is some(years) and years.first <= year <= years.last)
+      == (@guessed_years() is some(guess) and guess.first <= year <= min(guess.last, this_year))
+  }
+
+  Years { first, last } = try @guessed_years()
+  if first > this_year { return none }
+  Years { first, last: min(last, this_year) }
+}
+
+// Once part of the sample has matched, that's a better guide than the estimate.
+fn Sample.guessed_years(self) -> Years? {
   claim if @status() is not :reexamine { result == @estimate }
 
   // The rings before the stretch place it, or those after if nothing before it matched.
