@@ -108,7 +108,7 @@ request, so tests show that valid ones are accepted.
 | The check before accepting passes just if the lead named the proposal's first year (and its last, if they gave one), and a score against the current reference gives the same series | That the route makes this check, with a fresh score, is only tested |
 | An accepted series is shown with one entry for each consecutive year, and just its missing rings marked. A sample shows years only if it's proposed or accepted, and a stretch shows the rings that were sent back | Writing that as JSON, and the alignment report, are only tested |
 | A claim is granted, for 24 hours, just if the sample has work for that member and nobody else's claim is running | That a member holds only one sample is checked on every change |
-| The queue lists just the samples that a member may claim, by the mean need of their likely years, and equals by id. Future years don't count. A year's depth is the number of given series with a measured ring in it | That it's given just the accepted series, that ids go oldest first, and that `POST /claims` takes the first are only tested |
+| The queue lists just the samples that a member may claim, once each, by the mean need of their likely years, and equals by id. Future years don't count. A year's depth is the number of given series with a measured ring in it | That it's given just the accepted series, that ids go oldest first, and that `POST /claims` takes the first are only tested |
 
 ### Only tested
 - The routes of the queue, against a plain list on generated days in the lab.

@@ -59,7 +59,11 @@ pub fn assess(sample: Str, widths: Widths, reference: Reference, this_year: Year
     }
   }
 
-  // The search for a jump is given every window's true ranking.
+  // The search for a jump is given the true ranking of the whole series, and of every window.
+  claim result.whole == alignment.rank(
+    alignment.slide(pattern.of_widths(widths), Stretch { start: 0, end: widths.size }, reference)
+  )
+
   claim result.windows.map(it => it.rings) == alignment.windows(widths.size)
   claim every window in result.windows {
     window.ranking

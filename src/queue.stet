@@ -51,6 +51,8 @@ fn rated(
     if is_waiting(state, id, status, technician, now) { result.any(it => it.1 == id) }
   }
 
+  claim result.all_distinct(it => it.1)
+
   var open = List<(Int, Text)>()
   for row in state.samples.all_with_key(it => it.status, status.name) {
     invariant every (key, id) in open {
@@ -62,6 +64,8 @@ fn rated(
         _rest.rows_left().has(id) or open.any(it => it.1 == id)
       }
     }
+
+    invariant every (_, id) in open { not _rest.rows_left().has(id) }
 
     sample = row.value()
     if not sample.is_open_to(technician, now) { continue }
@@ -79,7 +83,7 @@ spec fn is_waiting(state: State, id: Text, status: Status, technician: Str, now:
 
 spec fn goes_first(state: State, coverage: Coverage, a: Text, b: Text, now: Moment) -> Bool {
   (need_a, need_b) = (need_of(state, coverage, a, now), need_of(state, coverage, b, now))
-  need_a > need_b or (need_a == need_b and a <= b)
+  need_a > need_b or (need_a == need_b and a < b)
 }
 
 spec fn need_of(state: State, coverage: Coverage, id: Text, now: Moment) -> Int {
