@@ -4,15 +4,23 @@
 - **Should accepting require `last_year`?** A correction can move a proposal's last year and leave
   its first. So rule 4 covers the last year only if the lead's client sends it. It's optional so that
   existing clients go on working. Two mistakes that cancel out leave both years as they were.
+- **What should happen to series that were dated from a withdrawn one?** They stay accepted. So if an
+  anchor's year was mistyped, they keep the error, and the withdrawn anchor is then proposed at the
+  same wrong years on their evidence. The alternative is to record what each series was dated from,
+  and withdraw or flag those that depend on it.
 - **Where does the first dated record come from?** The spec lets only accepted series into the
   reference, and a series can't be dated until there is one. So the lead scientist may enter an
   *anchor*: a series whose years are known some other way, as from a living tree. It's accepted on
   the lead's word, without being scored.
 - **How weak is "weak", and how near is "nearly tied"?** The spec gives no numbers. A date needs a
   t-value of at least 6 over at least 40 rings, and every other alignment has to score under 80% of
-  that. A dendrochronologist should confirm these for the lab's species.
+  that. The search for jumps expects a correlation of 0.6 with the reference, and so often sends back
+  sound wood that matches more faintly. A dendrochronologist should confirm these for the lab's
+  species, with README.md's rates in hand.
 - **What is "itself"?** A sample is one label. Two cores from one tree, or one core registered under
-  two labels, count as different samples, and are scored against each other.
+  two labels, count as different samples, and are scored against each other. Even an exact copy of
+  an accepted series is proposed, and counts twice if it's accepted. The alternatives are to have the
+  lead name each sample's tree, or to refuse a match that's too good for two trees.
 - **Should rings that can't be checked be accepted?** The reference only grows through rings that
   overhang it, and nothing can test those, so they're accepted with the rest. A proposal's `overlap`
   says how many were compared. README.md has how often a mistake near an end is missed.
@@ -44,7 +52,8 @@
   are the years that it matched if it was sent back, and otherwise the lead's estimate, up to the
   current year. Samples with no such years come last, and equals go oldest first.
 - A member holds one claim. Claiming again renews it. After 24 hours someone else may take it over,
-  and until they do, its holder can still submit.
+  and until they do, its holder can still submit. Disabling a technician doesn't end their claim, but
+  the lead can release it.
 - A sample's breaks are sent back one at a time, from the pith outward. A stretch isn't sent if half
   of it or more has been reexamined already.
 - When the reference changes, undated and proposed samples are scored again in the background. A

@@ -103,12 +103,12 @@ request, so tests show that valid ones are accepted.
 |-|-|
 | The reference for a sample is made from every other accepted series, once each, and from nothing else. Its pattern is their yearly mean, damped where they're few and then scaled, with a value for just the years in which one has a measured ring | That a route passes the right sample's id is only tested. So is the arithmetic that turns widths into a pattern, and scales it |
 | Dates come only from a fit that scores 6 or more over 40 rings or more, with every other scored position of the whole series under 80% of that | The scores, and that no position is skipped, are tested against a plain search |
-| A series that's seen to jump gets no dates, and each jump is inside a stretch. One of those is sent back, unless each is half reexamined already. The alignments picked to follow include every window's strong, clear match | Following them, and so whether a real jump is seen, is only tested: against a plain search, and by the table below |
+| A series that's seen to jump gets no dates, and each jump is inside a stretch. One of those is sent back, unless each is half reexamined already. The alignments picked to follow include every window's strong, clear match | Which matches count as strong and clear, following them, and so whether a real jump is seen, are only tested: against a plain search, and by the table below |
 | A correction is spliced in exactly, and refused only if the series would be invalid. Its rings are marked as reexamined, and every other mark stays with its ring | That the saved rings are the ones in the request is only tested |
 | The check before accepting passes just if the lead named the proposal's first year (and its last, if they gave one), and a score against the current reference gives the same series | That the route makes this check, with a fresh score, is only tested |
 | An accepted series is shown with one entry for each consecutive year, and just its missing rings marked. A sample shows years only if it's proposed or accepted, and a stretch shows the rings that were sent back | Writing that as JSON, and the alignment report, are only tested |
 | A claim is granted, for 24 hours, just if the sample has work for that member and nobody else's claim is running | That a member holds only one sample is checked on every change |
-| The queue lists just the samples that a member may claim, once each, by the mean need of their likely years, and equals by id. Future years don't count. A year's depth is the number of given series with a measured ring in it | That it's given just the accepted series, that ids go oldest first, and that `POST /claims` takes the first are only tested |
+| The queue lists just the samples that a member may claim, once each, by the mean need of their likely years, and equals by id. Future years don't count. A year's depth is the number of given series with a measured ring in it | That it's given just the accepted series, how `GET /reference` groups years into runs, that ids go oldest first, and that `POST /claims` takes the first are only tested |
 
 ### Only tested
 - The routes of the queue, against a plain list on generated days in the lab.
@@ -142,3 +142,9 @@ any row gets worse.
 So **a mistake near either end, or in rings that overhang the reference, can go unnoticed,** and the
 rings beyond it are then a year out. One that's found comes back in about 25 rings. The longest
 sample takes about a second against the longest reference.
+
+Other conditions are harder than the table's. These rates were measured once, and no test keeps them.
+- **A reference of one tree.** If samples correlate with it at only 0.4, about a third of sound ones
+  of 250 rings are sent back, and then stay undated until the reference is deeper.
+- **A short sample and a long reference.** Against 20,000 years, 7 of 1,000 unrelated samples of 45
+  rings were proposed.
