@@ -55,6 +55,7 @@ pub fn trace(pattern: [F64?], reference: Reference, first_years: [Int]) -> List<
 
   var best_at = List<Path>()
   for ring in 0..pattern.size {
+    // So each run has a ring, and the walk back below reaches the pith.
     invariant every path in paths { path.since <= ring }
 
     for edit path in paths {
