@@ -76,6 +76,22 @@ test "a proposal whose last year has changed since the lead saw it can't be acce
   })
 }
 
+test "the lead has to name the last year as well as the first" {
+  with_server(() => {
+    lead = lead_with_reference()
+    oak = register(lead, "oak")
+    expect measure(hire(lead, "ann"), oak, wood.tree(1, 1830, 135)).json_at("years")
+      == `{"first":1830,"last":1964}`
+
+    path = "/samples/{oak}/accept"
+    expect lead.post(path, `{"first_year":1830}`).status() == 400
+    expect lead.post(path, `{"first_year":1830,"last_year":null}`).status() == 400
+    expect refusal(lead.post(path, `{"first_year":1830,"last_year":1969}`))
+      == "409 proposal_changed"
+    expect lead.post(path, `{"first_year":1830,"last_year":1964}`).status() == 200
+  })
+}
+
 test "an accepted series is checked against the others alone" {
   with_server(() => {
     lead = signed_in("lead")
