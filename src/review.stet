@@ -65,8 +65,7 @@ fn check_dates(series: Series, agreed: Agreed, fresh: Scored, reference_version:
   // It passes just if these are the years that the lead saw, and today's reference gives them too.
   claim succeeds
     == (series.first_year == agreed.first_year
-      and (agreed.last_year is none
-        or agreed.last_year == series.first_year + series.widths.size - 1)
+      and agreed.last_year == series.first_year + series.widths.size - 1
       and fresh.reference_version == reference_version
       and fresh.finding is :proposed(proposal)
       and proposal.series == series)
