@@ -1,9 +1,6 @@
 # Notes
 
 ## Open questions
-- **Should accepting require `last_year`?** A correction can move a proposal's last year and leave
-  its first. So rule 4 covers the last year only if the lead's client sends it. It's optional so that
-  existing clients go on working. Two mistakes that cancel out leave both years as they were.
 - **What should happen to series that were dated from a withdrawn one?** They stay accepted. So if an
   anchor's year was mistyped, they keep the error, and the withdrawn anchor is then proposed at the
   same wrong years on their evidence. The alternative is to record what each series was dated from,
@@ -31,7 +28,8 @@
 1. My sample is never scored against a reference that includes it.
 2. A weak or nearly tied match never gets a date, and nor does one that is seen to jump.
 3. An accepted series has exactly one entry for each consecutive year, with missing rings marked.
-4. Nothing is in the reference unless the lead scientist accepted it, with the dates that they saw.
+4. Nothing is in the reference unless the lead scientist accepted it, and named both its first and
+   its last year. An anchor's last year follows from the first year and the widths that they sent.
 5. Nobody is asked to check a sample that they measured first, and a check changes only the rings
    that were sent back. The record of who measured it first stays.
 6. Two technicians never hold the same sample, and widths that were acknowledged survive a crash.

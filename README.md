@@ -62,7 +62,7 @@ series has at most 5,000, and rings count from 1. Years run from -20000, and 0 i
 | `DELETE /samples/:id/claim` | holder, lead | Releases it |
 | `POST /samples/:id/widths` `{widths}` | holder | Submits a whole series |
 | `POST /samples/:id/correction` `{first_ring, last_ring, widths}` | holder | Replaces the stretch, with more or fewer rings |
-| `POST /samples/:id/accept` `{first_year, last_year?}` | lead | Accepts the proposal, if it still has those years |
+| `POST /samples/:id/accept` `{first_year, last_year}` | lead | Accepts the proposal, if it still has those years |
 | `POST /samples/:id/remeasure` | lead | Discards the widths, and queues the sample again |
 | `POST /samples/:id/withdraw` | lead | Takes a series out of the reference, and scores it again |
 
@@ -105,7 +105,7 @@ request, so tests show that valid ones are accepted.
 | Dates come only from a fit that scores 6 or more over 40 rings or more, with every other scored position of the whole series under 80% of that | The scores, and that no position is skipped, are tested against a plain search |
 | A series that's seen to jump gets no dates, and each jump is inside a stretch. One of those is sent back, unless each is half reexamined already. The alignments picked to follow include every window's strong, clear match | Which matches count as strong and clear, following them, and so whether a real jump is seen, are only tested: against a plain search, and by the table below |
 | A correction is spliced in exactly, and refused only if the series would be invalid. Its rings are marked as reexamined, and every other mark stays with its ring | That the saved rings are the ones in the request is only tested |
-| The check before accepting passes just if the lead named the proposal's first year (and its last, if they gave one), and a score against the current reference gives the same series | That the route makes this check, with a fresh score, is only tested |
+| The check before accepting passes just if the lead named the proposal's first and last years, and a score against the current reference gives the same series | That the route makes this check, with a fresh score, is only tested |
 | An accepted series is shown with one entry for each consecutive year, and just its missing rings marked. A sample shows years only if it's proposed or accepted, and a stretch shows the rings that were sent back | Writing that as JSON, and the alignment report, are only tested |
 | A claim is granted, for 24 hours, just if the sample has work for that member and nobody else's claim is running | That a member holds only one sample is checked on every change |
 | The queue lists just the samples that a member may claim, once each, by the mean need of their likely years, and equals by id. Future years don't count. A year's depth is the number of given series with a measured ring in it | That it's given just the accepted series, how `GET /reference` groups years into runs, that ids go oldest first, and that `POST /claims` takes the first are only tested |

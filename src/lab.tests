@@ -66,6 +66,7 @@ pub fn true_rings(sent: Reply, tree: Widths) -> List<Width?> {
   tree[sent.int_at("stretch.first_ring") - 1..end]
 }
 
-pub fn accept_as(client: TestClient, id: Str, first_year: Int) -> Reply {
-  client.post("/samples/{id}/accept", json.object().put("first_year", first_year).finish())
+pub fn accept_as(client: TestClient, id: Str, first_year: Int, last_year: Int) -> Reply {
+  body = json.object().put("first_year", first_year).put("last_year", last_year)
+  client.post("/samples/{id}/accept", body.finish())
 }

@@ -25,7 +25,8 @@ test "whatever fails, acknowledged work is kept, a retry is done once, and resco
     body = widths_body(wood.tree(2, 1600, 100))
 
     (submitted, accepted) = simulate(() => {
-      replies = (keyed_ann.post("/samples/{oak}/widths", body), accept_as(keyed_lead, bridge, 1600))
+      replies =
+        (keyed_ann.post("/samples/{oak}/widths", body), accept_as(keyed_lead, bridge, 1600, 1799))
       wait(1s)
       replies
     })
@@ -38,7 +39,7 @@ test "whatever fails, acknowledged work is kept, a retry is done once, and resco
 
     // A client that got no reply can't tell what was saved, so it tries again.
     expect keyed_ann.post("/samples/{oak}/widths", body).status() == 200
-    expect accept_as(keyed_lead, bridge, 1600).status() == 200
+    expect accept_as(keyed_lead, bridge, 1600, 1799).status() == 200
     wait(20m)
     expect ann.get("/reference").int_at("series") == 2
     expect ann.get("/samples/{oak}").int_at("years.first") == 1600
@@ -78,9 +79,9 @@ fn set_up_lab(name: Str) -> Customer {
   _ = anchor(lead, "{name} anchor", 1800, known)
   oak = register(lead, "{name} oak", Years { first: 1800, last: 1900 })
   _ = measure(first, oak, known)
-  expect accept_as(lead, oak, 1800).status() == 200
+  expect accept_as(lead, oak, 1800, 1929).status() == 200
   expect lead.post("/samples/{oak}/withdraw", "").status() == 200
-  expect lead.post("/samples/{oak}/accept", `{"first_year":1800,"last_year":1929}`).status() == 200
+  expect accept_as(lead, oak, 1800, 1929).status() == 200
 
   tree = wood.tree(1, 1805, 121, signal: 0.9)
   elm = register(lead, "{name} elm")

@@ -158,7 +158,7 @@ fn Model.take_step(edit self, step: Step, clients: [TestClient]) {
     :accept(choice) => {
       piece = @pick(choice)
       may = piece.progress is :proposed
-      expect accept_as(lead, piece.id, 1750).status() == if may { 200 } else { 409 }
+      expect accept_as(lead, piece.id, 1750, 1949).status() == if may { 200 } else { 409 }
       if may {
         @move_on(piece.id, :accepted)
         @supported.push(Years { first: 1750, last: 1949 })

@@ -23,7 +23,7 @@ test "undated samples are dated when the reference reaches them, and not once it
     _ = measure(ann, bridge, wood.tree(3, 1500, 300))
     expect status_of(lead, sound) == "undated" and status_of(lead, broken) == "undated"
 
-    expect accept_as(lead, bridge, 1500).status() == 200
+    expect accept_as(lead, bridge, 1500, 1799).status() == 200
     wait(5s)
     expect lead.get("/samples/{sound}").int_at("years.first") == 1520
     expect status_of(lead, broken) == "reexamine"
@@ -97,6 +97,6 @@ test "a sound sample in thin years keeps its dates when sound series deepen othe
 
     wait(5s)
     expect status_of(lead, oak) == "proposed"
-    expect accept_as(lead, oak, 1050).status() == 200
+    expect accept_as(lead, oak, 1050, 1299).status() == 200
   })
 }

@@ -36,7 +36,7 @@ fn show_alignment(_: SignedIn<Text>, request: Request, id: Str) -> ReportView {
 
 // The lead names the dates that they saw, in case the proposal has changed since. A correction can
 // move the last year and leave the first.
-data Agreed is Json { first_year: Year, last_year: Year? }
+data Agreed is Json { first_year: Year, last_year: Year }
 
 // The reference may have changed since the proposal too, so the sample is scored again.
 fn accept(lead: Staff<Text>, request: Request, id: Str, agreed: Agreed) -> Response {
@@ -76,7 +76,7 @@ fn check_dates(series: Series, agreed: Agreed, fresh: Scored, reference_version:
 
   Years { first, last } = series.years()
   still_holds = fresh.finding is :proposed(now) and now.series == series
-  if not still_holds or first != agreed.first_year or last != (agreed.last_year else last) {
+  if not still_holds or first != agreed.first_year or last != agreed.last_year {
     fail error.conflict("the reference doesn't give it that date", code: "proposal_changed")
   }
 }

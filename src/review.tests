@@ -14,16 +14,16 @@ test "the lead accepts the dates that were proposed, and the reference grows" {
     (ann, oak) = (hire(lead, "ann"), register(lead, "oak"))
     var tree = wood.tree(1, 1600, 200)
     tree[150] = none
-    expect refusal(accept_as(lead, oak, 1600)) == "409 wrong_status"
+    expect refusal(accept_as(lead, oak, 1600, 1799)) == "409 wrong_status"
     _ = measure(ann, oak, tree)
-    expect accept_as(ann, oak, 1600).status() == 403
-    expect refusal(accept_as(lead, oak, 1601)) == "409 proposal_changed"
+    expect accept_as(ann, oak, 1600, 1799).status() == 403
+    expect refusal(accept_as(lead, oak, 1601, 1799)) == "409 proposal_changed"
 
-    accepted = accept_as(lead, oak, 1600)
+    accepted = accept_as(lead, oak, 1600, 1799)
     expect accepted.int_at("entries.size") == 200
     for at in 0..200 { expect accepted.int_at("entries.{at}.year") == 1600 + at }
     expect accepted.json_at("entries.150") == `{"year":1750,"width":null,"missing":true}`
-    expect refusal(accept_as(lead, oak, 1600)) == "409 wrong_status"
+    expect refusal(accept_as(lead, oak, 1600, 1799)) == "409 wrong_status"
 
     // Only the new series reaches back this far.
     expect measure(ann, register(lead, "elm"), wood.tree(2, 1580, 110)).int_at("years.first")
@@ -38,7 +38,7 @@ test "a sample that's undated or broken can't be accepted" {
     widths =
       each(wood.tree(1, 1750, 150, signal: 0.0), wood.overlooking(wood.tree(1, 1750, 200), 90))
     _ = measure(hire(lead, "ann"), oak, widths)
-    expect refusal(accept_as(lead, oak, 1750)) == "409 wrong_status"
+    expect refusal(accept_as(lead, oak, 1750, 1749 + widths.size)) == "409 wrong_status"
   })
 }
 
@@ -48,7 +48,7 @@ test "a proposal that a later anchor makes ambiguous can't be accepted" {
     oak = register(lead, "oak")
     expect measure(hire(lead, "ann"), oak, wood.tree(1, 1750, 150)).text_at("status") == "proposed"
     _ = anchor(lead, "lookalike", 1000, wood.tree(101, 1700, 300, signal: 0.9))
-    expect accept_as(lead, oak, 1750).status() == 409
+    expect accept_as(lead, oak, 1750, 1899).status() == 409
     expect lead.get("/reference").int_at("series") == 2
   })
 }
@@ -140,7 +140,7 @@ test "accepting while the only series that dates it is withdrawn has one outcome
 
     replies = simulate(only: [], () => tasks.map_index(2, at => {
       if at == 0 {
-        accept_as(lead, oak, 1750)
+        accept_as(lead, oak, 1750, 1899)
       } else {
         lead.post("/samples/{old_tree}/withdraw", "")
       }
@@ -167,7 +167,8 @@ test "two proposals that can't both stand aren't both accepted, even at the same
     ids = [register(lead, "oak"), register(lead, "elm")]
     _ = measure(ann, ids[0], wood.tree(1, 1500, 270))
     _ = measure(ann, ids[1], wood.overlooking(wood.tree(2, 1499, 271), 100))
-    replies = simulate(only: [], () => tasks.map_index(2, at => accept_as(lead, ids[at], 1500)))
+    replies =
+      simulate(only: [], () => tasks.map_index(2, at => accept_as(lead, ids[at], 1500, 1769)))
     expect replies.map(reply => reply.status()).sorted() == [200, 409]
   })
 }

@@ -91,7 +91,7 @@ fn main() {
   correction = Correction { first_ring, last_ring, widths: widths[first_ring - 1..last_ring + 1] }
   mended = lead.post_json<Sample>("/samples/{id}/correction", json.encode(correction))
   check(mended.status == "proposed", "the mended series is proposed")
-  _ = lead.post_json<Sample>("/samples/{id}/accept", `{"first_year":-9000}`)
+  _ = lead.post_json<Sample>("/samples/{id}/accept", `{"first_year":-9000,"last_year":-4001}`)
 
   _ = exec.stop(server, :kill, 0s)
   server = start()
