@@ -1,4 +1,5 @@
-import server/scenarios { anonymous, kill, start }
+import json
+import server/scenarios { TestClient, anonymous, kill, start }
 import ./lab { signed_in, refusal, with_server }
 
 with scenarios
@@ -12,6 +13,25 @@ test "a label is registered once, however it's capitalized, and survives a crash
     kill()
     start([])
     expect refusal(lead.post("/samples", `{"label":"oak-1"}`)) == "409 label_taken"
+  })
+}
+
+// Sends a new sample or anchor with this label, and returns the status.
+fn enter(lead: TestClient, path: Str, label: Str) -> Int {
+  body = json.object().put("label", label)
+  if path == "/samples" { return lead.post(path, body.finish()).status() }
+  lead.post(path, body.put("first_year", 1800).put("widths", [900, 700]).finish()).status()
+}
+
+test "a label with an invisible character is refused" {
+  with_server(() => {
+    (lead, path) = (signed_in("lead"), each("/samples", "/anchors"))
+    expect enter(lead, path, "oak") == 201
+    for label in ["oak\u{200b}", "o\u{ad}ak", "\u{feff}oak", "oak\u{0}"] {
+      expect enter(lead, path, label) == 400
+    }
+
+    expect enter(lead, path, "Åsa's oak 2") == 201
   })
 }
 
