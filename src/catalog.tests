@@ -35,6 +35,46 @@ test "a label with an invisible character is refused" {
   })
 }
 
+// The first and last code of each run in the categories Cc and Cf, as of Unicode 17.
+const invisible: List<(Int, Int)> = [
+  (0x0, 0x1f),
+  (0x7f, 0x9f),
+  (0xad, 0xad),
+  (0x600, 0x605),
+  (0x61c, 0x61c),
+  (0x6dd, 0x6dd),
+  (0x70f, 0x70f),
+  (0x890, 0x891),
+  (0x8e2, 0x8e2),
+  (0x180e, 0x180e),
+  (0x200b, 0x200f),
+  (0x202a, 0x202e),
+  (0x2060, 0x2064),
+  (0x2066, 0x206f),
+  (0xfeff, 0xfeff),
+  (0xfff9, 0xfffb),
+  (0x110bd, 0x110bd),
+  (0x110cd, 0x110cd),
+  (0x13430, 0x1343f),
+  (0x1bca0, 0x1bca3),
+  (0x1d173, 0x1d17a),
+  (0xe0001, 0xe0001),
+  (0xe0020, 0xe007f),
+]
+
+test "every control or formatting character is refused, and the characters beside them aren't" {
+  with_server(() => {
+    (lead, path) = (signed_in("lead"), each("/samples", "/anchors"))
+    for run, (first, last) in invisible {
+      for code in max(first - 1, 0)..=last + 1 {
+        char = Char.of(u32(code)) else panic("not a character")
+        label = ["{char}{run} {code}", "{run}{char}{code}", "{run} {code}{char}"][code % 3]
+        expect enter(lead, path, label) == if first <= code <= last { 400 } else { 201 }
+      }
+    }
+  })
+}
+
 test "a blank label or a backward estimate is refused" {
   with_server(() => {
     lead = signed_in("lead")

@@ -1,8 +1,14 @@
 // A piece of wood, and how far the lab has got with it.
+import unicode
 import ./measurement { Scored }
 import ./rings { Series, Year, Years }
 
 pub type Label = Text where 1 <= it.char_count() <= 80 and not it.is_blank()
+
+// With one of these characters, a label could look the same as another.
+pub fn has_invisible_char(label: Str) -> Bool {
+  label.chars.any(char => unicode.category(char) is :control | :format)
+}
 
 // `estimate` is the lead scientist's guess at the years that the sample covers.
 pub data Sample {

@@ -8,7 +8,7 @@ import ./coverage { Coverage }
 import ./custody
 import ./reference { Reference, Source }
 import ./rings { Series }
-import ./sample { Sample, Status }
+import ./sample { Sample, Status, has_invisible_char }
 
 // Every other member is a technician.
 pub const lead_role = 1
@@ -131,6 +131,16 @@ pub State is saved_state.Stored {
     kept_catalog =
       tx.keeps_rule("only the lead adds, removes or describes a sample", lead_keeps_catalog)
     proved require kept_catalog
+
+    // Labels that were stored before this rule stay as they are.
+    labels_show = samples.all_new_values(
+      before.samples,
+      sample => sample.label,
+      label => { not has_invisible_char(label) },
+    )
+
+    kept_labels_show = tx.keeps_rule("a new label has no invisible character", labels_show)
+    proved require kept_labels_show
 
     lead_keeps_reference = is_lead or after.has_reference_of(before)
     kept_reference = tx.keeps_rule("only the lead changes the reference", lead_keeps_reference)

@@ -29,6 +29,13 @@ test "only the lead adds, removes or describes a sample" {
     == "only the lead adds, removes or describes a sample"
 }
 
+test "a new label has no invisible character, though a stored one may" {
+  hidden = Sample { label: "oak\u{200b}" }
+  earlier: Sample? = each(none, Sample { label: "oak" })
+  expect objection(lead_role, earlier, hidden) == "a new label has no invisible character"
+  expect objection(technician, hidden, held_by("ann", 1h, hidden)) is none
+}
+
 fn accepted(
   first_year: Year,
   take widths: Widths,
