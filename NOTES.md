@@ -37,7 +37,8 @@
 
 ## Other rules
 - It serves one lab: every member sees every sample. The lead may also work as a technician.
-- Labels are unique, ignoring case, and have 1 to 80 characters.
+- Labels are unique, ignoring case, and have 1 to 80 characters. A new one can't have a control or
+  invisible formatting character (Unicode's categories Cc and Cf). Stored ones stay as they are.
 - A series can't begin or end with a missing ring, or end after the current year.
 - A series is seen to jump if its rings, taken one by one, are explained clearly better by changing
   alignment part way. One window that fits best elsewhere isn't enough, since chance does that to

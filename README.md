@@ -84,6 +84,7 @@ carry an `Idempotency-Key`.
 ### Proved of the stored data, for every route and background job
 Each of these is also checked on every change.
 - Only the lead adds, removes or describes a sample, discards its widths, or changes the reference.
+- No new label has a control or invisible formatting character.
 - Apart from a new anchor, a series is accepted exactly as it was proposed, and never edited. The
   acceptance names the lead who made it.
 - A sample's first widths come from its holder (or for an anchor, the lead), under their own name.

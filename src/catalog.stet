@@ -5,7 +5,7 @@ import server/http { Created, Reply, Request, Response, SignedIn, Staff }
 import server/verbs { Verbs }
 import ./coverage { Span }
 import ./rings { Series, Widths, Year, Years }
-import ./sample { Acceptance, Label, Sample, Status }
+import ./sample { Acceptance, NewLabel, Sample, Status }
 import ./state { database }
 import ./views { SampleView }
 
@@ -18,7 +18,7 @@ pub fn add_routes(edit router: http.Router<Text>) {
   router.read("GET /reference", show_reference)
 }
 
-data NewSample is Json { label: Label, estimate: Years? }
+data NewSample is Json { label: NewLabel, estimate: Years? }
 
 fn register(lead: Staff<Text>, request: Request, new: NewSample) -> Response {
   database.write(request, lead, (state, tx) => {
@@ -31,7 +31,7 @@ fn register(lead: Staff<Text>, request: Request, new: NewSample) -> Response {
 
 // An anchor is a series whose years are known some other way, as from a living tree. It's accepted
 // on the lead's word, which is how the reference begins.
-data NewAnchor is Json { label: Label, first_year: Year, widths: Widths }
+data NewAnchor is Json { label: NewLabel, first_year: Year, widths: Widths }
 
 fn add_anchor(lead: Staff<Text>, request: Request, new: NewAnchor) -> Response {
   database.write(request, lead, (state, tx) => {

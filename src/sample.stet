@@ -5,6 +5,9 @@ import ./rings { Series, Year, Years }
 
 pub type Label = Text where 1 <= it.char_count() <= 80 and not it.is_blank()
 
+pub type NewLabel = Label
+  where not has_invisible_char(it), "can't have a control or invisible formatting character"
+
 // With one of these characters, a label could look the same as another.
 pub fn has_invisible_char(label: Str) -> Bool {
   label.chars.any(char => unicode.category(char) is :control | :format)
