@@ -1,10 +1,6 @@
 # Notes
 
 ## Open questions
-- **What should happen to series that were dated from a withdrawn one?** They stay accepted. So if an
-  anchor's year was mistyped, they keep the error, and the withdrawn anchor is then proposed at the
-  same wrong years on their evidence. The alternative is to record what each series was dated from,
-  and withdraw or flag those that depend on it.
 - **Where does the first dated record come from?** The spec lets only accepted series into the
   reference, and a series can't be dated until there is one. So the lead scientist may enter an
   *anchor*: a series whose years are known some other way, as from a living tree. It's accepted on
@@ -34,6 +30,8 @@
    that were sent back. The record of who measured it first stays.
 6. Two technicians never hold the same sample, and widths that were acknowledged survive a crash.
 7. A sample can't go round the technicians forever, unless the lead starts it again.
+8. An accepted series is an anchor, or has 40 or more measured rings in years supported by series
+   that were accepted before it and still are. Those accepted before this rule count as anchors do.
 
 ## Other rules
 - It serves one lab: every member sees every sample. The lead may also work as a technician.
@@ -56,6 +54,9 @@
 - A sample's breaks are sent back one at a time, from the pith outward. A stretch isn't sent if half
   of it or more has been reexamined already.
 - When the reference changes, undated and proposed samples are scored again in the background. A
-  stretch that was sent back stays as it is, and accepted series stay accepted.
+  stretch that was sent back stays as it is, and no new score takes a series out of the reference.
 - Accepting scores the sample once more, and is refused unless that gives the same dates.
 - A withdrawn series forgets its dates, even an anchor's, and which of its rings were reexamined.
+  If it's accepted again, it counts from then, and needs support under rule 8 whatever it was before.
+- The series that the lead withdraws is scored at once, against those that stay. If the reference
+  changes during that request, it's `awaiting_score` like the others.

@@ -64,17 +64,24 @@ series has at most 5,000, and rings count from 1. Years run from -20000, and 0 i
 | `POST /samples/:id/correction` `{first_ring, last_ring, widths}` | holder | Replaces the stretch, with more or fewer rings |
 | `POST /samples/:id/accept` `{first_year, last_year}` | lead | Accepts the proposal, if it still has those years |
 | `POST /samples/:id/remeasure` | lead | Discards the widths, and queues the sample again |
-| `POST /samples/:id/withdraw` | lead | Takes a series out of the reference, and scores it again |
+| `POST /samples/:id/withdraw` | lead | Takes a series out of the reference, with those that rested on it, and scores them again |
 
 A sample's `status` is one of these:
 - `unmeasured`.
 - `reexamine`. Its `stretch` has the rings to look at, their `widths`, the `likeliest_ring` to follow
   the mistake, and `rings_missing`, which is negative for extra rings and absent if one side matches
   nowhere.
-- `undated`. Its `reason` is `weak`, `nearly_tied`, `too_little_overlap`, `impossible_years` or
-  `unresolved_break`.
+- `undated`. Its `reason` is `weak`, `nearly_tied`, `too_little_overlap`, `impossible_years`,
+  `unresolved_break` or `awaiting_score`.
 - `proposed`, with its `years`, and the t-value and overlap of its best `fit` and the runner-up.
 - `accepted`.
+
+When a series is withdrawn, another stays only if 40 or more of its measured rings are in years
+supported by series that were accepted before it, and that stay too. Anchors, and series that were
+accepted before this rule, leave only when they're named. The reply's `also_withdrawn` lists the
+others that left, in the order that they were accepted. They're `awaiting_score` until the background
+job reaches them. **A series with 40 such rings stays, even if the withdrawn one decided its date,**
+so look at the alignment reports of those that overlap it.
 
 A refusal is `{error, message}`. After a 409 `try_again`, send the same request again. A write may
 carry an `Idempotency-Key`.
@@ -113,12 +120,14 @@ request, so tests show that valid ones are accepted.
 
 ### Only tested
 - The routes of the queue, against a plain list on generated days in the lab.
+- Which series leave with a withdrawn one, against a plain list on generated references.
+- That data from before that rule still opens, and keeps its series.
 - Rescoring after the reference changes.
 - That sound series make the matching better, whichever years they deepen.
 - That one freak or mistyped width leaves the other rings' pattern much as it was.
 - Who can use each route, and that generated requests cause no panic and break no rule.
 - Simultaneous claims, corrections, acceptances and withdrawals.
-- That acknowledged widths, corrections and acceptances survive crashes and disk failures.
+- That acknowledged widths, corrections, acceptances and withdrawals survive crashes and disk failures.
 - The largest sample against the longest reference, through the built server.
 
 ### How well it matches

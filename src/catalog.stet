@@ -39,7 +39,13 @@ fn add_anchor(lead: Staff<Text>, request: Request, new: NewAnchor) -> Response {
       else fail error.bad_request("the last ring would be in the future", code: "future_year")
 
     id = tx.new_id()
-    acceptance = Acceptance { series, measured_by: tx.user_id, accepted_by: tx.user_id }
+    acceptance = Acceptance {
+      series,
+      measured_by: tx.user_id,
+      accepted_by: tx.user_id,
+      reference_version: state.reference_version,
+    }
+
     sample = Sample { label: new.label, stage: :accepted(acceptance) }
     state.add_sample(id, sample)
     Created(views.summary(id, sample)).respond()

@@ -12,7 +12,13 @@ const min_score_to_date = 600
 // years from a window's are followed too.
 const drift = 3
 
-pub type Reason = too_little_overlap | weak | nearly_tied | impossible_years | unresolved_break
+pub type Reason =
+  | too_little_overlap
+  | weak
+  | nearly_tied
+  | impossible_years
+  | unresolved_break
+  | awaiting_score
 
 pub data Proposal { series: Series, ranking: Ranking }
 

@@ -72,7 +72,7 @@ pub spec fn Measurement.is_mostly_unchecked(self, stretch: Stretch) -> Bool {
 
 pub type Finding = reexamine(Break) | undated(Reason) | proposed(Proposal)
 
-// Only `new` can make one, so a finding can't be attached to widths that didn't earn it.
+// Only this module can make one, so a finding can't be attached to widths that didn't earn it.
 pub type Scored {
   pub readonly measurement: Measurement,
   pub readonly finding: Finding,
@@ -121,4 +121,9 @@ pub fn Scored.new(
   }
 
   Scored { measurement, finding, reference_version }
+}
+
+// Stands in for a score until the reference moves on from this version, and the widths are scored.
+pub fn Scored.awaited(measurement: Measurement, reference_version: Int) -> Scored {
+  Scored { measurement, finding: :undated(:awaiting_score), reference_version }
 }

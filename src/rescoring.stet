@@ -24,11 +24,13 @@ fn rescore_next() -> Rescored? {
   Rescored { id, scored }
 }
 
-// The sample may have been accepted, remeasured or removed while it was being scored.
+// The sample may have been accepted, withdrawn, remeasured or removed while it was being scored.
 fn save(edit state: State, edit _tx: Tx, _job: Text, answer: Rescored?) {
   if answer is some(Rescored { id, scored }) {
     _ = state.samples.update(id, sample => {
-      if sample.rescorable()?.measurement == some(scored.measurement) {
+      if sample.rescorable() is some(saved)
+          and saved.measurement == scored.measurement
+          and saved.reference_version <= scored.reference_version {
         sample.stage = :measured(scored)
       }
     })

@@ -1,3 +1,4 @@
+import json
 import tasks
 import server/scenarios { TestClient, becomes_true, wait }
 import ./lab {
@@ -8,6 +9,7 @@ import ./measurement { Measurement }
 import ./rings { Series }
 import ./sample { Acceptance, Sample, Stage }
 import ./wood
+import ./views
 
 with scenarios
 
@@ -99,4 +101,26 @@ test "a sound sample in thin years keeps its dates when sound series deepen othe
     expect status_of(lead, oak) == "proposed"
     expect accept_as(lead, oak, 1050, 1299).status() == 200
   })
+}
+
+test "a series that left with another awaits its score, and doesn't get one from before it left" {
+  var state = State {}, tx = saved_state.fake_tx("", Moment.epoch())
+  for at, id in ["anchor", "oak"] {
+    acceptance = Acceptance {
+      series: Series { first_year: 1800, widths: wood.tree(at, 1800, 100) },
+      measured_by: "ann",
+      accepted_by: "lead",
+      reference_version: at,
+      needs_support: id == "oak",
+    }
+
+    state.samples.put(id, Sample { label: "{id}", stage: :accepted(acceptance) })
+  }
+
+  late = scoring.score(state, "oak", Measurement("ann", wood.tree(1, 1800, 100)), Moment.epoch())
+  state.reference_version = 2
+  expect state.withdraw("anchor") == ["oak"]
+  save(edit state, edit tx, "", Rescored { id: "oak", scored: late })
+  shown = json.encode(views.summary("oak", state.sample("oak")))
+  expect shown.contains(`"status":"undated"`) and shown.contains(`"reason":"awaiting_score"`)
 }

@@ -1,5 +1,6 @@
 // The routes by which the lead scientist decides what's in the reference.
 import error
+import format
 import json { Json }
 import server/http { Request, Response, SignedIn, Staff }
 import server/verbs { Verbs }
@@ -9,7 +10,7 @@ import ./rings { Series, Year, Years }
 import ./sample { Acceptance, Sample }
 import ./scoring
 import ./state { database }
-import ./views { ReportView }
+import ./views { ReportView, SampleView }
 
 pub fn add_routes(edit router: http.Router<Text>) {
   router.read("GET /samples/:id/alignment", show_alignment)
@@ -54,6 +55,8 @@ fn accept(lead: Staff<Text>, request: Request, id: Str, agreed: Agreed) -> Respo
       series: proposal.series,
       measured_by: measurement.by,
       accepted_by: tx.user_id,
+      reference_version: state.reference_version,
+      needs_support: true,
     })
 
     state.samples.put(id, sample)
@@ -87,20 +90,27 @@ fn proposal_of(sample: Sample) -> (Measurement, Proposal) {
   (measurement, proposal)
 }
 
-// Takes a series out of the reference. Its widths are kept, and scored like a new submission's.
+data Withdrawal is Json { sample: format.Flat<SampleView>, also_withdrawn: List<Text> }
+
+// Takes a series out of the reference, with those that rested on it. Their widths are kept, and
+// scored like a new submission's: its own at once, and the others' in the background.
 fn withdraw(lead: Staff<Text>, request: Request, id: Str) -> Response {
-  prepared = scoring.prepare(request, id, accepted_measurement)
+  prepared = scoring.prepare_withdrawal(request, id)
   database.write(request, lead, (state, _) => {
     var sample = state.sample(id)
-    sample.stage = :measured(scoring.confirm(prepared, accepted_measurement(sample)))
-    state.samples.put(id, sample)
-    http.json_of(200, views.summary(id, sample))
-  })
-}
+    :accepted(acceptance) = sample.stage else fail wrong_status("that sample isn't accepted")
+    scored = scoring.confirm(prepared, acceptance.measurement())
+    also_withdrawn = state.withdraw(id)
 
-fn accepted_measurement(sample: Sample) -> Measurement {
-  :accepted(acceptance) = sample.stage else fail wrong_status("that sample isn't accepted")
-  Measurement(acceptance.measured_by, acceptance.series.widths)
+    // A score against an older reference may rest on series that have just left.
+    if scored.reference_version == state.reference_version {
+      sample.stage = :measured(scored)
+      state.samples.put(id, sample)
+    }
+
+    shown = views.summary(id, state.sample(id))
+    http.json_of(200, Withdrawal { sample: format.Flat(shown), also_withdrawn })
+  })
 }
 
 // Discards the widths and any claim, and queues the sample again. That's how to reject a proposal.

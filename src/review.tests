@@ -146,14 +146,18 @@ test "accepting while the only series that dates it is withdrawn has one outcome
       }
     }))
 
-    // The anchor may have been scored before the oak was accepted, but it isn't left that way.
-    wait(5s)
-    statuses = [oak, old_tree].map(id => lead.get("/samples/{id}").text_at("status"))
-    expect replies[1].status() == 200
+    // The oak is either refused, or accepted and then withdrawn with the anchor.
+    expect lead.get("/reference").int_at("series") == 0
+    expect replies[1].status() == 200 and replies[1].text_at("status") == "undated"
     if replies[0].status() == 200 {
-      expect statuses == ["accepted", "proposed"]
+      expect replies[1].json_at("also_withdrawn") == json.encode([oak])
     } else {
-      expect replies[0].status() == 409 and statuses == ["undated", "undated"]
+      expect replies[0].status() == 409 and replies[1].json_at("also_withdrawn") == "[]"
+    }
+
+    wait(5s)
+    for id in [oak, old_tree] {
+      expect lead.get("/samples/{id}").text_at("reason") == "too_little_overlap"
     }
   })
 }

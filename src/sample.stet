@@ -1,6 +1,6 @@
 // A piece of wood, and how far the lab has got with it.
 import unicode
-import ./measurement { Scored }
+import ./measurement { Measurement, Scored }
 import ./rings { Series, Year, Years }
 
 pub type Label = Text where 1 <= it.char_count() <= 80 and not it.is_blank()
@@ -29,7 +29,19 @@ const lease_time = 24h
 pub type Stage = unmeasured | measured(Scored) | accepted(Acceptance)
 
 // The two ids are members'. An anchor counts as measured by the lead who entered it.
-pub data Acceptance { series: Series, measured_by: Text, accepted_by: Text }
+pub data Acceptance {
+  series: Series,
+  measured_by: Text,
+  accepted_by: Text,
+
+  // The version of the reference that it joined, which puts acceptances in order. Those that were
+  // saved without these two fields come first, and stay as anchors do.
+  reference_version: Int = 0,
+  needs_support: Bool = false,
+}
+
+// What's left of it once it's withdrawn.
+pub fn Acceptance.measurement(self) -> Measurement { Measurement(@measured_by, @series.widths) }
 
 // A stage as clients see it, and filter by it.
 pub type Status = unmeasured | reexamine | undated | proposed | accepted

@@ -26,6 +26,20 @@ pub fn prepare(
   })
 }
 
+// Scores an accepted series against those that would stay if it were withdrawn. Returns none if
+// there's no such series.
+pub fn prepare_withdrawal(request: Request, id: Str) -> Scored? {
+  now = Clock.now()
+  database.read(request, state => {
+    some(:accepted(acceptance)) = state.samples.get(id)?.stage else return none
+    var after = copy state
+
+    // allow(lost-edit): this is a dry run.
+    _ = after.withdraw(id)
+    some(score(after, id, acceptance.measurement(), now))
+  })
+}
+
 pub fn confirm(prepared: Scored?, measurement: Measurement) -> Scored {
   if prepared is some(scored) and scored.measurement == measurement { return scored }
   fail error.conflict(

@@ -6,9 +6,11 @@ import server/saved_state { Tx }
 import server/store
 import ./coverage { Coverage }
 import ./custody
+import ./measurement { Scored }
 import ./reference { Reference, Source }
 import ./rings { Series }
-import ./sample { Sample, Status, has_invisible_char }
+import ./sample { Acceptance, Sample, Status, has_invisible_char }
+import ./support
 
 // Every other member is a technician.
 pub const lead_role = 1
@@ -18,6 +20,7 @@ pub data SampleIndexes {
   status: store.Index<Text>,
   holder: store.Index<Text>,
   scored_against: store.Index<Int>,
+  accepted_order: store.Index<Int>,
 }
 
 pub SampleIndexes is store.Indexes<Text, Sample> {
@@ -27,6 +30,7 @@ pub SampleIndexes is store.Indexes<Text, Sample> {
     @status.add(sample.status().name)
     if sample.lease is some(lease) { @holder.add_unique(lease.technician) }
     if sample.rescorable() is some(scored) { @scored_against.add(scored.reference_version) }
+    if sample.stage is :accepted(it) { @accepted_order.add(it.reference_version) }
   }
 }
 
@@ -97,6 +101,39 @@ fn State.sources_for(self, id: Str) -> List<Source> {
   }
 
   sources
+}
+
+// Takes an accepted series out of the reference, with those that rested on it. Returns the ids of
+// those others, in the order that they were accepted.
+pub fn State.withdraw(edit self, id: Str) -> List<Text> {
+  @take_out(id)
+  others = @unsupported()
+  for other in others { @take_out(other) }
+  others
+}
+
+fn State.take_out(edit self, id: Str) {
+  var sample = @sample(id)
+  :accepted(acceptance) = sample.stage else panic("only an accepted series is withdrawn")
+  sample.stage = :measured(Scored.awaited(acceptance.measurement(), @reference_version))
+  @samples.put(id, sample)
+}
+
+// The ids of the accepted series that can't stay, in the order that they were accepted.
+fn State.unsupported(self) -> List<Text> {
+  var ids = List<Text>(), accepted = List<Acceptance>()
+  for row in @samples.all_by(it => it.accepted_order) {
+    :accepted(acceptance) = row.value().stage else panic("the index has only accepted samples")
+    ids.push(row.key())
+    accepted.push(acceptance)
+  }
+
+  var leaving = List<Text>()
+  for at, stays in support.staying(accepted) {
+    if not stays { leaving.push(ids[at]) }
+  }
+
+  leaving
 }
 
 // The sample whose score is the furthest out of date, if any is.

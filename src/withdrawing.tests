@@ -49,3 +49,60 @@ test "a withdrawn anchor takes its wrong years with it" {
     }
   })
 }
+
+test "a later anchor doesn't hold up the series that were dated from a withdrawn one" {
+  with_server(() => {
+    lead = signed_in("lead")
+    [a, b, c, d] = mistaken_chain(lead)
+    _ = anchor(lead, "right", 1800, tree(5, 1800, 1999))
+    reply = lead.post("/samples/{a}/withdraw", "")
+    expect reply.json_at("also_withdrawn") == json.encode([b, c, d])
+    expect reply.json_at("years") == `{"first":1800,"last":1999}`
+    expect lead.get("/reference").int_at("series") == 1
+    wait(5s)
+    expect lead.get("/samples/{b}").json_at("years") == `{"first":1830,"last":1969}`
+  })
+}
+
+test "a series stays if 40 of its measured rings are in the years of earlier ones that stay" {
+  (order, s_has_gap, leaving): (List<Text>, Bool, List<Text>) =
+    each((["T", "S"], false, ["T"]), (["T", "S"], true, ["T", "S"]), (["S", "T"], false, []))
+  with_server(() => {
+    lead = signed_in("lead")
+    x = anchor(lead, "X", 1700, tree(1, 1700, 1899))
+    _ = anchor(lead, "Y", 1860, tree(2, 1860, 1999))
+    var s = tree(4, 1760, 1899)
+    if s_has_gap { s[1870 - 1760] = none }
+    for label in order {
+      _ = if label == "T" {
+        date(lead, "T", 1759, tree(3, 1759, 1898))
+      } else {
+        date(lead, "S", 1760, s)
+      }
+    }
+
+    reply = lead.post("/samples/{x}/withdraw", "")
+    expect List.filled_by(reply.int_at("also_withdrawn.size"), at => {
+      lead.get("/samples/{reply.text_at("also_withdrawn.{at}")}").text_at("label")
+    }) == leaving
+  })
+}
+
+test "whatever fails, they all leave or none does, and their scores follow" {
+  set_time_limit(5m)
+  with_server(() => {
+    lead = signed_in("lead")
+    [a, b, c, d] = mistaken_chain(lead)
+    keyed = lead.with_header("idempotency-key", "k")
+    reply = simulate(() => keyed.post("/samples/{a}/withdraw", ""))
+    left = lead.get("/reference").int_at("series")
+    expect left == 0 or (left == 4 and reply.end is not :status(200))
+
+    expect keyed.post("/samples/{a}/withdraw", "").json_at("also_withdrawn")
+      == json.encode([b, c, d])
+    wait(20m)
+    for id in [a, b, c, d] {
+      expect lead.get("/samples/{id}").text_at("reason") == "too_little_overlap"
+    }
+  })
+}

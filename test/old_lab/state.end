@@ -1,0 +1,3 @@
+
+1132079624 7247 6 3 6623
+
