@@ -94,6 +94,7 @@ Each of these is also checked on every change.
 - No new label has a control or invisible formatting character.
 - Apart from a new anchor, a series is accepted exactly as it was proposed, and never edited. The
   acceptance names the lead who made it.
+- An acceptance records its place in the order, and whether it's an anchor's. Neither changes.
 - A sample's first widths come from its holder (or for an anchor, the lead), under their own name.
   That name stays until the lead discards the widths, and they never hold the sample meanwhile.
 - After that, widths change only inside the stretch that was sent back, and only by the second
@@ -106,6 +107,11 @@ These proofs assume that the data was saved by this program, and that the server
 says who is calling and what their role is. They would also hold of a server that refused every
 request, so tests show that valid ones are accepted.
 
+### Checked on every change to the reference
+A change that would break one of these saves nothing. That no route tries to is only tested.
+- An accepted series is an anchor, is older than this rule, or rests on series that were accepted
+  before it and still are.
+
 ### Proved of the functions that the routes call
 | What's proved | Where the proof stops |
 |-|-|
@@ -114,6 +120,7 @@ request, so tests show that valid ones are accepted.
 | A series that's seen to jump gets no dates, and each jump is inside a stretch. One of those is sent back, unless each is half reexamined already. The alignments picked to follow include every window's strong, clear match | Which matches count as strong and clear, following them, and so whether a real jump is seen, are only tested: against a plain search, and by the table below |
 | A correction is spliced in exactly, and refused only if the series would be invalid. Its rings are marked as reexamined, and every other mark stays with its ring | That the saved rings are the ones in the request is only tested |
 | The check before accepting passes just if the lead named the proposal's first and last years, and a score against the current reference gives the same series | That the route makes this check, with a fresh score, is only tested |
+| Of the accepted series, taken in order, one stays just if it needs no support, or has 40 measured rings in years supported by earlier ones that stay | That it's given every accepted series in order, and that the reply lists those that left, are only tested |
 | An accepted series is shown with one entry for each consecutive year, and just its missing rings marked. A sample shows years only if it's proposed or accepted, and a stretch shows the rings that were sent back | Writing that as JSON, and the alignment report, are only tested |
 | A claim is granted, for 24 hours, just if the sample has work for that member and nobody else's claim is running | That a member holds only one sample is checked on every change |
 | The queue lists just the samples that a member may claim, once each, by the mean need of their likely years, and equals by id. Future years don't count. A year's depth is the number of given series with a measured ring in it | That it's given just the accepted series, how `GET /reference` groups years into runs, that ids go oldest first, and that `POST /claims` takes the first are only tested |

@@ -250,7 +250,17 @@ pub State is saved_state.Stored {
 
     tx.guard_rule("nobody checks their own work", second_is_another)
 
-    // The rules that use `guard_rule` are proved here, from `is_valid`.
+    in_order = samples.all_changes(before.samples, (_, earlier, later) => {
+      support.records_its_place(earlier, later, before.reference_version)
+    })
+
+    kept_in_order = tx.keeps_rule("an acceptance records its place, and keeps it", in_order)
+    proved require kept_in_order
+
+    all_supported = after.has_reference_of(before) or after.unsupported().is_empty()
+    tx.guard_rule("an accepted series is an anchor, or rests on earlier ones", all_supported)
+
+    // Three of the rules that use `guard_rule` are proved here, from `is_valid`.
     if not tx.skips_proof {
       proved require if before.is_valid() { after.is_valid() }
       proved require if before.is_valid() { in_stretch }

@@ -7,8 +7,13 @@ import ./wood
 import ./sample { Acceptance, Lease }
 
 // Returns the first rule that Ann breaks if she has this role, and changes a row in this way.
-fn objection(role: Int, earlier: Sample?, later: Sample?) -> Text? {
-  var before = State {}, after = State {}
+// The other rows stay as they are.
+fn objection(role: Int, earlier: Sample?, later: Sample?, others: [Sample] = []) -> Text? {
+  var before = State { reference_version: version }, after = State {}
+  for at, other in others {
+    before.samples.put("{at}", Sample { ..other, label: "{at}" })
+  }
+
   if earlier is some(sample) { before.samples.put("s", sample) }
   after = copy before
   if later is some(sample) { after.samples.put("s", sample) } else { after.samples.remove("s") }
@@ -19,6 +24,9 @@ fn objection(role: Int, earlier: Sample?, later: Sample?) -> Text? {
 }
 
 const technician = 0
+
+// The version of the reference before each change.
+const version = 5
 
 test "only the lead adds, removes or describes a sample" {
   oak = Sample { label: "oak" }
@@ -41,9 +49,25 @@ fn accepted(
   take widths: Widths,
   measured_by: Str = "bo",
   by: Str = "ann",
+  joined: Int = version,
+  needs_support: Bool = false,
 ) -> Sample {
   series = Series { first_year, widths }
-  Sample { label: "oak", stage: :accepted(Acceptance { series, measured_by, accepted_by: by }) }
+  Sample {
+    label: "oak",
+    stage: :accepted(Acceptance {
+      series,
+      measured_by,
+      accepted_by: by,
+      reference_version: joined,
+      needs_support,
+    }),
+  }
+}
+
+// An anchor of 200 rings.
+fn anchor(first_year: Year, joined: Int = 1) -> Sample {
+  accepted(first_year, wood.tree(first_year, first_year, 200), joined: joined)
 }
 
 test "only the lead changes the reference" {
@@ -104,7 +128,8 @@ test "nobody checks their own work" {
 test "a series is accepted as proposed, by the lead, and never edited" {
   widths = wood.tree(1, 1800, 100)
   proposed = measured("bo", widths, wood.forest(1750, 200))
-  expect objection(lead_role, proposed, accepted(1800, widths)) is none
+  expect objection(lead_role, proposed, accepted(1800, widths, needs_support: true), [anchor(1750)])
+    is none
 
   (earlier, later) = each(
     (proposed, accepted(1801, widths)),
@@ -214,4 +239,34 @@ test "each round leaves fewer rings unchecked" {
 
   (earlier, later) = each((held_by("ann", 1h, free), unmarked), (free, marked), (marked, unmarked))
   expect objection(lead_role, earlier, later) == "each round leaves fewer rings unchecked"
+}
+
+test "an acceptance records its place, and keeps it" {
+  widths = wood.tree(1, 1800, 100)
+  proposed = measured("bo", widths, wood.forest(1750, 200))
+  matched = accepted(1800, widths, joined: 2, needs_support: true)
+  (earlier, later): (Sample?, Sample) = each(
+    (proposed, matched),
+    (proposed, accepted(1800, widths)),
+    (none, accepted(1800, widths, measured_by: "ann", joined: 0)),
+    (none, accepted(1800, widths, measured_by: "ann", needs_support: true)),
+    (matched, accepted(1800, widths, joined: 2)),
+    (matched, accepted(1800, widths, needs_support: true)),
+  )
+
+  expect objection(lead_role, earlier, later, [anchor(1750)])
+    == "an acceptance records its place, and keeps it"
+}
+
+test "an accepted series is an anchor, or rests on earlier ones" {
+  unsupported = "an accepted series is an anchor, or rests on earlier ones"
+  widths = wood.tree(1, 1800, 100)
+  proposed = measured("bo", widths, wood.forest(1750, 200))
+  joining = accepted(1800, widths, needs_support: true)
+  expect objection(lead_role, proposed, joining, [anchor(1860)]) is none
+  expect objection(lead_role, proposed, joining, [anchor(1861)]) == unsupported
+
+  matched = accepted(1800, widths, joined: 2, needs_support: true)
+  expect objection(lead_role, anchor(1750), none, [matched, anchor(1760)]) is none
+  expect objection(lead_role, anchor(1750), none, [matched, anchor(1760, joined: 3)]) == unsupported
 }
