@@ -1,7 +1,7 @@
 import json
 import server/scenarios { Reply, TestClient }
 import ./lab { anchor, measure, refusal, register, signed_in, with_server }
-import ./rings { Widths }
+import ./rings { Width, Widths }
 import ./wood
 
 with scenarios
@@ -36,5 +36,56 @@ test "a copy of an accepted series gets no dates, isn't sent back, and can't be 
 
     expect lead.get("/reference").int_at("series") == 1
     expect not lead.get("/samples/{original}/alignment").contains("duplicate")
+  })
+}
+
+// A stretch of one of the anchors, which is pasted into a tree of its own. It has 36 to 43 measured
+// rings, and `gaps` are where missing ones are put among them.
+data Paste { source: u8, from: u8, length: u8, to: u8, gaps: [u8; 2] }
+
+fn measured_rings(widths: Widths) -> List<Int> {
+  widths.filter_map(ring => ring.map(it => Int(it)))
+}
+
+fn share_40_in_a_row(a: Widths, b: Widths) -> Bool {
+  (xs, ys) = (measured_rings(a), measured_rings(b))
+  for i in 0..=xs.size - 40 {
+    for j in 0..=ys.size - 40 {
+      if xs[i..i + 40] == ys[j..j + 40] { return true }
+    }
+  }
+
+  false
+}
+
+test "wherever it's pasted, just a copy is refused, and it names its first original" (
+  pastes: [Paste; 2],
+  gap: u8,
+) {
+  set_time_limit(120s)
+  with_server(() => {
+    lead = signed_in("lead")
+    var trees = List.filled_by(3, seed => wood.tree(seed, 1800, 100))
+    for edit tree in trees { tree[1 + gap % 98] = none }
+    ids = List.filled_by(3, at => anchor(lead, "{at}", 1800, trees[at]))
+
+    var widths = wood.tree(9, 1800, 60)
+    for paste in pastes {
+      (source, length) = (measured_rings(trees[paste.source % 3]), 36 + paste.length % 8)
+      from = paste.from % (source.size - length + 1)
+      var rings = source[from..from + length].map(it => some(Width(it)))
+      for at in paste.gaps { rings.insert(1 + at % (length - 1), none) }
+      to = paste.to % (widths.size + 1)
+      widths = widths[..to] + rings + widths[to..]
+    }
+
+    scored = measure(lead, register(lead, "pasted"), widths)
+    entered = post_anchor(lead, "pasted anchor", 1500, widths)
+    if trees.find_where(tree => share_40_in_a_row(tree, widths)) is some(first) {
+      expect is_copy_of(scored, ids[first])
+      expect refusal(entered) == "409 duplicate"
+    } else {
+      expect not scored.contains("duplicate") and entered.status() == 201
+    }
   })
 }
