@@ -1,24 +1,7 @@
 # Notes
 
 ## Open questions
-- **Where does the first dated record come from?** The spec lets only accepted series into the
-  reference, and a series can't be dated until there is one. So the lead scientist may enter an
-  *anchor*: a series whose years are known some other way, as from a living tree. It's accepted on
-  the lead's word, without being scored.
-- **How weak is "weak", and how near is "nearly tied"?** The spec gives no numbers. A date needs a
-  t-value of at least 6 over at least 40 rings, and every other alignment has to score under 80% of
-  that. The search for jumps expects a correlation of 0.6 with the reference, and so often sends back
-  sound wood that matches more faintly. A dendrochronologist should confirm these for the lab's
-  species, with README.md's rates in hand.
-- **What is "itself"?** A sample is one label. Two cores from one tree, or one core registered under
-  two labels, count as different samples, and are scored against each other. Even an exact copy of
-  an accepted series is proposed, and counts twice if it's accepted. The alternatives are to have the
-  lead name each sample's tree, or to refuse a match that's too good for two trees.
-- **Should rings that can't be checked be accepted?** The reference only grows through rings that
-  overhang it, and nothing can test those, so they're accepted with the rest. A proposal's `overlap`
-  says how many were compared. README.md has how often a mistake near an end is missed.
-- **May the lead overrule the match?** Not for now. A break that a second technician can't explain
-  stays undated. The lead can have it measured again, or withdraw the series that's at fault.
+None.
 
 ## What must always hold
 1. My sample is never scored against a reference that includes it.
@@ -32,9 +15,19 @@
 7. A sample can't go round the technicians forever, unless the lead starts it again.
 8. An accepted series is an anchor, or has 40 or more measured rings in years supported by series
    that were accepted before it and still are. Those accepted before this rule count as anchors do.
+9. A copy of an accepted series never enters the reference.
 
 ## Other rules
 - It serves one lab: every member sees every sample. The lead may also work as a technician.
+- The reference begins with anchors: series whose years are known some other way, as from a living
+  tree. They're accepted on the lead's word, without being scored, unless they're copies.
+- A sample is one label. Two cores from one tree are two samples, and are scored against each other.
+- A date needs a t-value of at least 6 over at least 40 rings, and every other alignment has to score
+  under 80% of that. The search for jumps expects a correlation of 0.6 with the reference.
+- Rings that overhang the reference are accepted with the rest. A proposal's `overlap` says how many
+  were compared.
+- The lead can't overrule a match. A break that a second technician can't explain stays undated, until
+  the lead has it measured again, or withdraws the series that's at fault.
 - Labels are unique, ignoring case, and have 1 to 80 characters. A new one can't have a control or
   invisible formatting character (Unicode's categories Cc and Cf). Stored ones stay as they are.
 - A series can't begin or end with a missing ring, or end after the current year.
@@ -56,6 +49,9 @@
 - When the reference changes, undated and proposed samples are scored again in the background. A
   stretch that was sent back stays as it is, and no new score takes a series out of the reference.
 - Accepting scores the sample once more, and is refused unless that gives the same dates.
+- A copy that was proposed before copies were recognized looks that way until the reference next
+  changes, but accepting it gets 409.
+- A new anchor that has a taken label and is also a copy gets `label_taken`.
 - A withdrawn series forgets its dates, even an anchor's, and which of its rings were reexamined.
   If it's accepted again, it counts from then, and needs support under rule 8 whatever it was before.
 - The series that the lead withdraws is scored at once, against those that stay. If the reference

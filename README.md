@@ -28,13 +28,16 @@ tree=$(for _ in {1..200}; do echo $((500 + RANDOM % 1500)); done | jq -sc .)
 call $lead /anchors "{\"label\":\"living oak\",\"first_year\":1800,\"widths\":$tree}"
 call $lead /samples '{"label":"barn beam","estimate":{"first":1820,"last":1980}}'
 
+# The beam grew in the same weather, from 1830 to 1969, but has widths of its own.
+beam=$(for width in $(jq '.[30:170][]' <<< $tree); do echo $((width + RANDOM % 200)); done | jq -sc .)
+
 # Ann measures it, and overlooks the ring of 1900. The reply names the stretch around it.
 id=$(call $ann /claims | jq -r .id)
-call $ann /samples/$id/widths "$(jq -c '{widths: (.[30:100] + .[101:170])}' <<< $tree)" | jq .stretch
+call $ann /samples/$id/widths "$(jq -c '{widths: (.[:70] + .[71:])}' <<< $beam)" | jq .stretch
 
 # Bo is given that stretch, and finds the ring. The lead accepts the proposed dates.
-fix=$(call $bo /claims | jq -c --argjson tree $tree \
-  '.stretch | {first_ring, last_ring, widths: $tree[29 + .first_ring : 31 + .last_ring]}')
+fix=$(call $bo /claims | jq -c --argjson beam $beam \
+  '.stretch | {first_ring, last_ring, widths: $beam[.first_ring - 1 : .last_ring + 1]}')
 call $bo /samples/$id/correction "$fix" | jq '{status, years, fit}'
 call $lead /samples/$id/accept '{"first_year":1830,"last_year":1969}' | jq '.entries[70]'
 ```
@@ -72,7 +75,7 @@ A sample's `status` is one of these:
   the mistake, and `rings_missing`, which is negative for extra rings and absent if one side matches
   nowhere.
 - `undated`. Its `reason` is `weak`, `nearly_tied`, `too_little_overlap`, `impossible_years`,
-  `unresolved_break` or `awaiting_score`.
+  `unresolved_break`, `awaiting_score` or `duplicate`.
 - `proposed`, with its `years`, and the t-value and overlap of its best `fit` and the runner-up.
 - `accepted`.
 
@@ -82,6 +85,12 @@ accepted before this rule, leave only when they're named. The reply's `also_with
 others that left, in the order that they were accepted. They're `awaiting_score` until the background
 job reaches them. **A series with 40 such rings stays, even if the withdrawn one decided its date,**
 so look at the alignment reports of those that overlap it.
+
+A series is a copy if 40 of its widths in a row, skipping missing rings, equal 40 in a row of another
+sample's accepted series. Whenever it's scored, it's a `duplicate`, even if it jumps, and
+`duplicate_of` has the lowest such sample's id. The alignment report says the same, and a new anchor
+that's a copy gets 409 `duplicate`. Copies that were accepted before this rule stay. **Wood that's
+measured afresh isn't recognized,** so it can still count twice under two labels.
 
 A refusal is `{error, message}`. After a 409 `try_again`, send the same request again. A write may
 carry an `Idempotency-Key`.
@@ -111,13 +120,14 @@ request, so tests show that valid ones are accepted.
 A change that would break one of these saves nothing. That no route tries to is only tested.
 - An accepted series is an anchor, is older than this rule, or rests on series that were accepted
   before it and still are.
+- No series enters the reference if it's a copy of one that's there.
 
 ### Proved of the functions that the routes call
 | What's proved | Where the proof stops |
 |-|-|
 | The reference for a sample is made from every other accepted series, once each, and from nothing else. Its pattern is their yearly mean, damped where they're few and then scaled, with a value for just the years in which one has a measured ring | That a route passes the right sample's id is only tested. So is the arithmetic that turns widths into a pattern, and scales it |
 | Dates come only from a fit that scores 6 or more over 40 rings or more, with every other scored position of the whole series under 80% of that | The scores, and that no position is skipped, are tested against a plain search |
-| A series that's seen to jump gets no dates, and each jump is inside a stretch. One of those is sent back, unless each is half reexamined already. The alignments picked to follow include every window's strong, clear match | Which matches count as strong and clear, following them, and so whether a real jump is seen, are only tested: against a plain search, and by the table below |
+| A series that's seen to jump gets no dates, and unless it's a copy, each jump is inside a stretch. One of those is sent back, unless each is half reexamined already. The alignments picked to follow include every window's strong, clear match | Which matches count as strong and clear, following them, and so whether a real jump is seen, are only tested: against a plain search, and by the table below |
 | A correction is spliced in exactly, and refused only if the series would be invalid. Its rings are marked as reexamined, and every other mark stays with its ring | That the saved rings are the ones in the request is only tested |
 | The check before accepting passes just if the lead named the proposal's first and last years, and a score against the current reference gives the same series | That the route makes this check, with a fresh score, is only tested |
 | Of the accepted series, taken in order, one stays just if it needs no support, or has 40 measured rings in years supported by earlier ones that stay | That it's given every accepted series in order, and that the reply lists those that left, are only tested |
@@ -129,6 +139,7 @@ A change that would break one of these saves nothing. That no route tries to is 
 - The routes of the queue, against a plain list on generated days in the lab.
 - Which series leave with a withdrawn one, against a plain list on generated references.
 - That data from before that rule still opens, and keeps its series.
+- Which series are copies, against a plain search.
 - Rescoring after the reference changes.
 - That sound series make the matching better, whichever years they deepen.
 - That one freak or mistyped width leaves the other rings' pattern much as it was.

@@ -48,6 +48,10 @@ fn add_anchor(lead: Staff<Text>, request: Request, new: NewAnchor) -> Response {
 
     sample = Sample { label: new.label, stage: :accepted(acceptance) }
     state.add_sample(id, sample)
+    if state.original_of(id, new.widths) is not none {
+      fail error.conflict("those widths are a copy of an accepted series", code: "duplicate")
+    }
+
     Created(views.summary(id, sample)).respond()
   })
 }

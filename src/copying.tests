@@ -1,6 +1,9 @@
 import json
-import server/scenarios { Reply, TestClient }
-import ./lab { anchor, measure, refusal, register, signed_in, with_server }
+import tasks
+import server/scenarios { Reply, TestClient, wait }
+import ./lab {
+  accept_as, anchor, lead_with_reference, measure, refusal, register, signed_in, with_server,
+}
 import ./rings { Width, Widths }
 import ./wood
 
@@ -87,5 +90,56 @@ test "wherever it's pasted, just a copy is refused, and it names its first origi
     } else {
       expect not scored.contains("duplicate") and entered.status() == 201
     }
+  })
+}
+
+test "40 widths in a row make a copy, even around a missing ring, and 39 don't" {
+  with_server(() => {
+    lead = signed_in("lead")
+    tree = wood.tree(1, 1800, 200, signal: 0.9)
+    original = anchor(lead, "original", 1800, tree)
+    own = wood.tree(2, 1800, 200, signal: 0.9)
+    near = measure(lead, register(lead, "39"), own[..50] + tree[50..89] + own[89..])
+    expect near.json_at("years") == `{"first":1800,"last":1999}`
+
+    var widths = own[..50] + tree[50..90] + own[90..]
+    if each(false, true) { widths.insert(70, none) }
+    expect is_copy_of(measure(lead, register(lead, "40"), widths), original)
+  })
+}
+
+test "of two samples with the same widths, one is a copy just while the other is accepted" {
+  with_server(() => {
+    lead = lead_with_reference()
+    (first, second) = (register(lead, "first"), register(lead, "second"))
+    for id in [first, second] {
+      expect measure(lead, id, wood.tree(1, 1750, 150)).text_at("status") == "proposed"
+    }
+
+    expect accept_as(lead, first, 1750, 1899).status() == 200
+    expect accept_as(lead, second, 1750, 1899).status() == 409
+    wait(5s)
+    expect is_copy_of(lead.get("/samples/{second}"), first)
+
+    expect lead.post("/samples/{first}/withdraw", "").status() == 200
+    wait(5s)
+    for id in [first, second] {
+      expect lead.get("/samples/{id}").text_at("status") == "proposed"
+    }
+  })
+}
+
+test "the same widths enter the reference once, even by several requests at the same time" {
+  with_server(() => {
+    lead = lead_with_reference()
+    (ids, widths) = ([register(lead, "first"), register(lead, "second")], wood.tree(1, 1750, 150))
+    for id in ids { _ = measure(lead, id, widths) }
+    statuses = simulate(only: [], () => tasks.map_index(4, at => {
+      if at < 2 { return accept_as(lead, ids[at], 1750, 1899).status() }
+      post_anchor(lead, "anchor {at}", 1750, widths).status()
+    }))
+
+    expect statuses.count(status => status == 409) == 3
+    expect lead.get("/reference").int_at("series") == 2
   })
 }

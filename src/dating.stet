@@ -1,6 +1,7 @@
 // Decides what a series' match with the reference amounts to.
 import ./alignment { Fit, Ranking }
 import ./breaks { Break, Run }
+import ./copies
 import ./pattern
 import ./reference { Reference }
 import ./rings { Series, Stretch, Widths, Year }
@@ -19,6 +20,7 @@ pub type Reason =
   | impossible_years
   | unresolved_break
   | awaiting_score
+  | duplicate(original: Text)
 
 pub data Proposal { series: Series, ranking: Ranking }
 
@@ -30,7 +32,7 @@ pub data Window { rings: Stretch, ranking: Ranking? }
 pub data Report { verdict: Verdict, whole: Ranking?, windows: List<Window> }
 
 pub fn assess(sample: Str, widths: Widths, reference: Reference, this_year: Year) -> Report {
-  proved require every source in reference.samples { source != sample }
+  proved require every source in reference.sources { source.sample != sample }
   claim if result.verdict is :dated(proposal) {
     proposal.series.widths == widths
       and proposal.series.first_year == proposal.ranking.best.first_year
@@ -53,7 +55,13 @@ pub fn assess(sample: Str, widths: Widths, reference: Reference, this_year: Year
       and run.alignment == some(proposal.series.first_year)
   }
 
-  // It's broken instead, with a stretch around each jump.
+  // A copy is undated whatever else is true of it, and nothing else is called one.
+  claim match copies.original(widths, reference.sources) {
+    some(original) => result.verdict == :undated(:duplicate(original))
+    none => result.verdict is not :undated(:duplicate(_))
+  }
+
+  // Any other that jumps is broken, with a stretch around each jump.
   claim {
     runs = trace_rings(pattern.of_widths(widths), reference, result.whole, result.windows)
     if result.verdict is :broken(found) {
@@ -61,7 +69,7 @@ pub fn assess(sample: Str, widths: Widths, reference: Reference, this_year: Year
         and (every at in 1..runs.size { found.any(it => it.surrounds(runs[at].rings.start)) })
         and every it in found { it.stretch.end <= widths.size }
     } else {
-      runs.size == 1
+      runs.size == 1 or result.verdict is :undated(:duplicate(_))
     }
   }
 
@@ -84,7 +92,9 @@ pub fn assess(sample: Str, widths: Widths, reference: Reference, this_year: Year
   })
 
   runs = trace_rings(values, reference, whole, windows)
-  verdict = if runs.size > 1 {
+  verdict = if copies.original(widths, reference.sources) is some(original) {
+    Verdict.undated(:duplicate(original))
+  } else if runs.size > 1 {
     Verdict.broken(breaks.between(runs, values, reference))
   } else {
     judge(widths, fits, runs[0].alignment, this_year)

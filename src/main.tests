@@ -74,11 +74,12 @@ fn set_up_lab(name: Str) -> Customer {
   lead = signed_in("lead")
   (first, second) = (hire(lead, "{name}1"), hire(lead, "{name}2"))
 
-  // Every accepted series has these widths, so each customer is sent back the same stretch.
-  known = wood.tree(100, 1800, 130, signal: 0.9)
+  // Every accepted series has this pattern, so each customer is sent back the same stretch.
+  accepted = lead.get("/reference").int_at("series")
+  known = wood.remeasured(wood.tree(100, 1800, 130, signal: 0.9), accepted)
   _ = anchor(lead, "{name} anchor", 1800, known)
   oak = register(lead, "{name} oak", Years { first: 1800, last: 1900 })
-  _ = measure(first, oak, known)
+  _ = measure(first, oak, wood.remeasured(known, 1))
   expect accept_as(lead, oak, 1800, 1929).status() == 200
   expect lead.post("/samples/{oak}/withdraw", "").status() == 200
   expect accept_as(lead, oak, 1800, 1929).status() == 200

@@ -90,7 +90,7 @@ pub fn Scored.new(
   reference_version: Int,
   this_year: Year,
 ) -> Scored {
-  proved require every source in reference.samples { source != sample }
+  proved require every source in reference.sources { source.sample != sample }
   claim result.measurement == measurement and result.reference_version == reference_version
   claim if result.finding is :proposed(proposal) {
     proposal.series.widths == measurement.widths

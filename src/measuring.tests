@@ -205,7 +205,7 @@ test "a mistyped width doesn't hide an overlooked ring somewhere else" {
 test "the likeliest ring is the one that follows the mistake, counting from 1" {
   with_server(() => {
     lead = lead_with_reference()
-    widths = wood.overlooking(wood.tree(100, 1700, 300, signal: 0.9), 150)
+    widths = wood.overlooking(wood.remeasured(wood.tree(100, 1700, 300, signal: 0.9), 1), 150)
     reply = measure(hire(lead, "ann"), register(lead, "oak"), widths)
     expect reply.int_at("stretch.likeliest_ring") == 151
   })

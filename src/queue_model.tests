@@ -45,13 +45,11 @@ type Step =
 
 type Steps = List<Step> where it.size <= 40
 
-// Every sample is this tree, of 1750 to 1949. Its first technician overlooks a ring.
-fn tree() -> Widths { wood.tree(1, 1750, 200, signal: 0.9) }
-
 type Progress = unmeasured | sent_back(Member) | proposed | accepted
 
 data Piece {
   id: Text,
+  number: Int,
   estimate: Years?,
   progress: Progress = :unmeasured,
   holder: Member? = none,
@@ -60,6 +58,11 @@ data Piece {
 
 // `pieces` are in the order that they were registered, and `supported` has each accepted series.
 data Model { pieces: List<Piece> = [], supported: List<Years> }
+
+// Every sample is from this tree, of 1750 to 1949. Its first technician overlooks a ring.
+fn Piece.tree(self) -> Widths {
+  wood.remeasured(wood.tree(1, 1750, 200, signal: 0.9), @number)
+}
 
 fn Piece.is_open_to(self, member: Member) -> Bool {
   if @holder is some(holder) and holder != member and @hours_held < 24 { return false }
@@ -113,7 +116,11 @@ fn Model.take_step(edit self, step: Step, clients: [TestClient]) {
   match step {
     :register(era) => {
       estimate = era.map(it => it.years())
-      @pieces.push(Piece { id: register(lead, "sample {@pieces.size}", estimate), estimate })
+      @pieces.push(Piece {
+        id: register(lead, "sample {@pieces.size}", estimate),
+        number: @pieces.size,
+        estimate,
+      })
     }
     :anchor(era) => if era.last <= this_year {
       widths = wood.tree(200 + @supported.size, era.first, era.last - era.first + 1, signal: 0.9)
@@ -178,11 +185,14 @@ fn Model.take_step(edit self, step: Step, clients: [TestClient]) {
 // Measures the sample, or mends its stretch.
 fn finish(client: TestClient, piece: Piece) -> Reply {
   if piece.progress is :unmeasured {
-    return client.post("/samples/{piece.id}/widths", widths_body(wood.overlooking(tree(), 90)))
+    return client.post(
+      "/samples/{piece.id}/widths",
+      widths_body(wood.overlooking(piece.tree(), 90)),
+    )
   }
 
   sent = client.get("/samples/{piece.id}")
-  correct(client, sent, true_rings(sent, tree()))
+  correct(client, sent, true_rings(sent, piece.tree()))
 }
 
 // Leaves a sample that's proposed, one that's sent back, one that's claimed and one that's free, so

@@ -12,13 +12,13 @@ pub data Source { sample: Text, series: Series }
 
 // `pattern` begins at `first_year`, and has none for a year in which no series has a measured ring.
 pub type Reference {
-  pub readonly samples: List<Text>,
+  pub readonly sources: List<Source>,
   pub readonly first_year: Int,
   pub readonly pattern: Pattern,
 }
 
-pub fn Reference.new(sources: [Source]) -> Reference {
-  claim result.samples == sources.map(source => source.sample)
+pub fn Reference.new(take sources: List<Source>) -> Reference {
+  claim result.sources == sources
 
   // The pattern is the padded mean of these series, scaled.
   claim identical(
@@ -33,11 +33,8 @@ pub fn Reference.new(sources: [Source]) -> Reference {
 
   first_year = sources.map(it => it.series.first_year).min() else 0
   end_year = sources.map(it => it.series.years().last + 1).max() else 0
-  Reference {
-    samples: sources.map(source => source.sample),
-    first_year,
-    pattern: pattern.standardized(yearly_means(sources, first_year, end_year - first_year)),
-  }
+  means = yearly_means(sources, first_year, end_year - first_year)
+  Reference { sources, first_year, pattern: pattern.standardized(means) }
 }
 
 // The years have to take in every source's.

@@ -4,11 +4,12 @@ import unicode
 import server/jobs
 import server/saved_state { Tx }
 import server/store
+import ./copies
 import ./coverage { Coverage }
 import ./custody
 import ./measurement { Scored }
 import ./reference { Reference, Source }
-import ./rings { Series }
+import ./rings { Series, Widths }
 import ./sample { Acceptance, Sample, Status, has_invisible_char }
 import ./support
 
@@ -63,9 +64,14 @@ pub fn State.coverage(self) -> Coverage {
 // What a sample is scored against. package.stet lets no other module make a Reference.
 pub fn State.reference_for(self, id: Str) -> Reference {
   claim identical(result, Reference(@sources_for(id)))
-  claim not result.samples.has(id)
+  claim every source in result.sources { source.sample != id }
 
   Reference(@sources_for(id))
+}
+
+// The other sample whose accepted series these widths are a copy of, if there is one.
+pub fn State.original_of(self, id: Str, widths: Widths) -> Text? {
+  copies.original(widths, @sources_for(id))
 }
 
 fn State.sources_for(self, id: Str) -> List<Source> {
@@ -259,6 +265,14 @@ pub State is saved_state.Stored {
 
     all_supported = after.has_reference_of(before) or after.unsupported().is_empty()
     tx.guard_rule("an accepted series is an anchor, or rests on earlier ones", all_supported)
+
+    // Copies that were accepted before this rule stay.
+    no_new_copy = samples.all_changes(before.samples, (id, earlier, later) => {
+      series = accepted_series(later) else return true
+      accepted_series(earlier) is not none or after.original_of(id, series.widths) is none
+    })
+
+    tx.guard_rule("a copy of an accepted series never enters the reference", no_new_copy)
 
     // Three of the rules that use `guard_rule` are proved here, from `is_valid`.
     if not tx.skips_proof {

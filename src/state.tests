@@ -270,3 +270,16 @@ test "an accepted series is an anchor, or rests on earlier ones" {
   expect objection(lead_role, anchor(1750), none, [matched, anchor(1760)]) is none
   expect objection(lead_role, anchor(1750), none, [matched, anchor(1760, joined: 3)]) == unsupported
 }
+
+test "a copy of an accepted series never enters the reference, but one that's there stays" {
+  widths = wood.tree(1, 1800, 100)
+  original = accepted(1800, widths, joined: 1)
+  (earlier, later): (Sample?, Sample) = each(
+    (none, accepted(1500, widths[60..], measured_by: "ann")),
+    (measured("bo", widths, wood.forest(1750, 200)), accepted(1800, widths, needs_support: true)),
+  )
+
+  expect objection(lead_role, earlier, later, [original])
+    == "a copy of an accepted series never enters the reference"
+  expect objection(lead_role, later, Sample { ..later, label: "elm" }, [original]) is none
+}

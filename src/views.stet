@@ -18,7 +18,8 @@ pub data SampleView {
   accepted_by: Text? = none,
   years: Years? = none,
   fit: RankingView? = none,
-  reason: Reason? = none,
+  reason: Text? = none,
+  duplicate_of: Text? = none,
   stretch: StretchView? = none,
   widths: Widths? = none,
   entries: List<Entry>? = none,
@@ -36,6 +37,20 @@ pub data StretchView {
   likeliest_ring: Int,
   rings_missing: Int?,
   widths: List<Width?>,
+}
+
+table name_of(reason: Reason) -> Text {
+  :too_little_overlap => "too_little_overlap"
+  :weak               => "weak"
+  :nearly_tied        => "nearly_tied"
+  :impossible_years   => "impossible_years"
+  :unresolved_break   => "unresolved_break"
+  :awaiting_score     => "awaiting_score"
+  :duplicate(_)       => "duplicate"
+}
+
+fn original_in(reason: Reason) -> Text? {
+  if reason is :duplicate(id) { id } else { none }
 }
 
 fn of_fit(fit: Fit) -> FitView {
@@ -96,7 +111,10 @@ pub fn summary(id: Str, sample: Sample) -> SampleView {
       view.measured_by = scored.measurement.by
       match scored.finding {
         :reexamine(found) => view.stretch = of_break(found, scored.measurement.widths)
-        :undated(reason) => view.reason = reason
+        :undated(reason) => {
+          view.reason = name_of(reason)
+          view.duplicate_of = original_in(reason)
+        }
         :proposed(proposal) => {
           view.years = proposal.series.years()
           view.fit = of_ranking(proposal.ranking)
@@ -141,7 +159,8 @@ pub data WindowView { first_ring: Int, last_ring: Int, fit: RankingView? }
 
 pub data ReportView {
   verdict: Outcome,
-  reason: Reason?,
+  reason: Text?,
+  duplicate_of: Text?,
   breaks: List<StretchView>,
   whole: RankingView?,
   windows: List<WindowView>,
@@ -162,5 +181,12 @@ pub fn of_report(report: Report, widths: Widths) -> ReportView {
     fit: window.ranking.map(it => of_ranking(it)),
   })
 
-  ReportView { verdict, reason, breaks, whole: report.whole.map(it => of_ranking(it)), windows }
+  ReportView {
+    verdict,
+    reason: reason.map(it => name_of(it)),
+    duplicate_of: if reason is some(it) { original_in(it) } else { none },
+    breaks,
+    whole: report.whole.map(it => of_ranking(it)),
+    windows,
+  }
 }

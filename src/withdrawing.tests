@@ -50,6 +50,25 @@ test "a withdrawn anchor takes its wrong years with it" {
   })
 }
 
+test "once the anchor is entered rightly, the same samples are dated rightly, one from another" {
+  with_server(() => {
+    lead = signed_in("lead")
+    [a, b, c, d] = mistaken_chain(lead)
+    expect lead.post("/samples/{a}/withdraw", "").status() == 200
+    right = anchor(lead, "A again", 1800, tree(1, 1800, 1999))
+    wait(5s)
+    expect lead.get("/samples/{a}").text_at("reason") == "duplicate"
+    expect lead.get("/samples/{a}").text_at("duplicate_of") == right
+    expect lead.get("/samples/{b}").json_at("years") == `{"first":1830,"last":1969}`
+    expect lead.get("/samples/{c}").json_at("years") == `{"first":1700,"last":1879}`
+    expect not lead.get("/samples/{d}").contains("years")
+
+    expect accept_as(lead, c, 1700, 1879).status() == 200
+    wait(5s)
+    expect lead.get("/samples/{d}").json_at("years") == `{"first":1620,"last":1759}`
+  })
+}
+
 test "a later anchor doesn't hold up the series that were dated from a withdrawn one" {
   with_server(() => {
     lead = signed_in("lead")

@@ -33,6 +33,12 @@ pub fn forest(first_year: Year, years: Int) -> Reference {
   )
 }
 
+// The same wood, measured afresh by someone who reads each ring this much wider. It has much the
+// same pattern, but isn't a copy.
+pub fn remeasured(widths: Widths, wider_by: Int) -> Widths {
+  widths.map(width => width.map(it => Width(it + wider_by)))
+}
+
 // What a technician reports who passes over `count` rings, starting with ring `at`.
 pub fn overlooking(widths: Widths, at: Int, count: Int = 1) -> Widths {
   widths[..at] + widths[at + count..]
