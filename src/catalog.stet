@@ -6,12 +6,12 @@ import server/verbs { Verbs }
 import ./coverage { Span }
 import ./rings { Series, Widths, Year, Years }
 import ./sample { Acceptance, NewLabel, Sample, Status }
-import ./state { database }
+import ./state { database, whole_reference }
 import ./views { SampleView }
 
 pub fn add_routes(edit router: http.Router<Text>) {
   router.write("POST /samples", register)
-  router.write("POST /anchors", add_anchor)
+  router.with(whole_reference, group => group.write("POST /anchors", add_anchor))
   router.read("GET /samples", list)
   router.read("GET /samples/:id", show)
   router.write("DELETE /samples/:id", remove)

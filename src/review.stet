@@ -9,14 +9,16 @@ import ./measurement { Measurement, Scored }
 import ./rings { Series, Year, Years }
 import ./sample { Acceptance, Sample }
 import ./scoring
-import ./state { database }
+import ./state { database, whole_reference }
 import ./views { ReportView, SampleView }
 
 pub fn add_routes(edit router: http.Router<Text>) {
   router.read("GET /samples/:id/alignment", show_alignment)
-  router.write("POST /samples/:id/accept", accept)
-  router.write("POST /samples/:id/withdraw", withdraw)
   router.write("POST /samples/:id/remeasure", remeasure)
+  router.with(whole_reference, group => {
+    group.write("POST /samples/:id/accept", accept)
+    group.write("POST /samples/:id/withdraw", withdraw)
+  })
 }
 
 fn wrong_status(why: error.Sentence) -> error.Error { error.conflict(why, code: "wrong_status") }

@@ -1,6 +1,7 @@
 // The stored data, and the rules that every change to it has to pass.
 import error
 import unicode
+import server/http
 import server/jobs
 import server/saved_state { Tx }
 import server/store
@@ -43,6 +44,10 @@ pub type State {
 }
 
 pub State is store.Tables
+
+// For a route that changes the reference. Its change reads every accepted ring, and a withdrawal
+// may have to rewrite them all at once.
+pub const whole_reference = http.Options { cpu: 10s }
 
 pub const database = saved_state.Database<State>.new()
 

@@ -14,6 +14,7 @@ data Correction is Json { first_ring: Int, last_ring: Int, widths: List<Int> }
 data Stretch { first_ring: Int, last_ring: Int }
 data Entry { year: Int, width: Int }
 data Sample is Json { id: Text, status: Text, stretch: Stretch?, entries: List<Entry> = [] }
+data Withdrawal is Json { also_withdrawn: List<Text> }
 data Report is Json { verdict: Text }
 
 const max_rings = 5_000
@@ -57,6 +58,14 @@ fn tree(seed: u64, first_year: Int, rings: Int) -> List<Int> {
 
 fn check(holds: Bool, what: Literal) {
   if not holds { panic("expected that {what}") }
+}
+
+fn await_status(lead: web.Client, id: Str, status: Str) {
+  deadline = Clock.monotonic() + 120s
+  while lead.get_json<Sample>("/samples/{id}").status != status {
+    check(Clock.monotonic() < deadline, "the sample is scored again")
+    _ = tasks.sleep(200ms)
+  }
 }
 
 // Takes the longest sample through every step, against a reference of all the years allowed.
@@ -105,11 +114,18 @@ fn main() {
     _ = lead.post_json<Sample>("/samples/{anchor}/withdraw", "\{}")
   }
 
-  deadline = Clock.monotonic() + 120s
-  while lead.get_json<Sample>("/samples/{id}").status != "undated" {
-    check(Clock.monotonic() < deadline, "the sample is scored again")
-    _ = tasks.sleep(200ms)
-  }
+  await_status(lead, id, "undated")
+
+  // Once it's accepted from a new anchor, it can't be entered twice, and leaves with that anchor.
+  body = json.encode(Anchor { label: "new", first_year, widths: tree(98, first_year, max_rings) })
+  anchor = lead.post_json<Sample>("/anchors", body).id
+  await_status(lead, id, "proposed")
+  _ = lead.post_json<Sample>("/samples/{id}/accept", `{"first_year":-9000,"last_year":-4001}`)
+  pasted = json.encode(Anchor { label: "pasted", first_year, widths })
+  sent_again = lead.send("/anchors", web.Request { method: "POST", body: :json(pasted) })
+  check(sent_again.status() == some(409), "a copy is refused")
+  withdrawal = lead.post_json<Withdrawal>("/samples/{anchor}/withdraw", "\{}")
+  check(withdrawal.also_withdrawn == [id], "the sample leaves with its anchor")
 
   check(exec.stop(server, :term, 30s) is :exited(0), "the server stops cleanly")
 }
