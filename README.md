@@ -128,6 +128,7 @@ A change that would break one of these saves nothing. That no route tries to is 
 | The reference for a sample is made from every other accepted series, once each, and from nothing else. Its pattern is their yearly mean, damped where they're few and then scaled, with a value for just the years in which one has a measured ring | That a route passes the right sample's id is only tested. So is the arithmetic that turns widths into a pattern, and scales it |
 | Dates come only from a fit that scores 6 or more over 40 rings or more, with every other scored position of the whole series under 80% of that | The scores, and that no position is skipped, are tested against a plain search |
 | A series that's seen to jump gets no dates, and unless it's a copy, each jump is inside a stretch. One of those is sent back, unless each is half reexamined already. The alignments picked to follow include every window's strong, clear match | Which matches count as strong and clear, following them, and so whether a real jump is seen, are only tested: against a plain search, and by the table below |
+| A series is found to be a copy just if it shares 40 measured widths in a row with one in its reference, and the lowest such id is named. Its verdict is then `duplicate`, and no other series' is | That the anchor route looks for one, and that replies show it, are only tested |
 | A correction is spliced in exactly, and refused only if the series would be invalid. Its rings are marked as reexamined, and every other mark stays with its ring | That the saved rings are the ones in the request is only tested |
 | The check before accepting passes just if the lead named the proposal's first and last years, and a score against the current reference gives the same series | That the route makes this check, with a fresh score, is only tested |
 | Of the accepted series, taken in order, one stays just if it needs no support, or has 40 measured rings in years supported by earlier ones that stay | That it's given every accepted series in order, and that the reply lists those that left, are only tested |
@@ -139,12 +140,11 @@ A change that would break one of these saves nothing. That no route tries to is 
 - The routes of the queue, against a plain list on generated days in the lab.
 - Which series leave with a withdrawn one, against a plain list on generated references.
 - That data from before that rule still opens, and keeps its series.
-- Which series are copies, against a plain search.
 - Rescoring after the reference changes.
 - That sound series make the matching better, whichever years they deepen.
 - That one freak or mistyped width leaves the other rings' pattern much as it was.
 - Who can use each route, and that generated requests cause no panic and break no rule.
-- Simultaneous claims, corrections, acceptances and withdrawals.
+- Simultaneous claims, corrections, acceptances, copies and withdrawals.
 - That acknowledged widths, corrections, acceptances and withdrawals survive crashes and disk failures.
 - The largest sample against the longest reference, through the built server.
 
