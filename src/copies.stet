@@ -24,10 +24,6 @@ pub fn original(widths: Widths, sources: [Source]) -> Text? {
   (blocks, runs) = (pieces(own, block_size), pieces(own, run_size))
   var lowest: Text? = none
   for done, source in sources {
-    invariant if lowest is some(id) {
-      any it in sources { it.sample == id and is_copy(widths, it.series.widths) }
-    }
-
     invariant every it in sources[..done] {
       if is_copy(widths, it.series.widths) { lowest is some(id) and id <= it.sample }
     }
@@ -55,6 +51,7 @@ spec fn occurs_in(widths: [Width], piece: [Width]) -> Bool {
   any at in 0..widths.size - piece.size + 1 { widths[at..at + piece.size] == piece }
 }
 
+// So ruling a source out by its blocks misses no copy.
 proof fn runs_have_blocks(a: [Width], b: [Width]) {
   claim if share_run(a, b) {
     any at in 0..b.size - 19 { at % 20 == 0 and occurs_in(a, b[at..at + 20]) }

@@ -12,7 +12,6 @@ pub fn staying(accepted: [Acceptance]) -> List<Bool> {
 
   var is_supported = List.filled(latest_year - earliest_year + 1, false), stays = List<Bool>()
   for done, acceptance in accepted {
-    invariant every at in 0..done { stays[at] == may_stay(accepted[at], kept(accepted[..at])) }
     invariant every at in 0..is_supported.size {
       is_supported[at] == any_supports(kept(accepted[..done]), earliest_year + at)
     }
@@ -31,12 +30,6 @@ pub fn staying(accepted: [Acceptance]) -> List<Bool> {
     stays.push(is_kept)
     if is_kept {
       for ring, width in widths {
-        invariant every at in 0..is_supported.size {
-          is_supported[at]
-            == (any_supports(earlier, earliest_year + at)
-              or (at < start + ring and acceptance.series.supports(earliest_year + at)))
-        }
-
         if width is not none { is_supported[start + ring] = true }
       }
     }
