@@ -1,4 +1,5 @@
 import json
+import tasks
 import server/scenarios { TestClient, kill, start, wait }
 import ./lab { accept_as, anchor, hire, measure, register, signed_in, with_server }
 import ./rings { Widths }
@@ -123,5 +124,24 @@ test "whatever fails, they all leave or none does, and their scores follow" {
     for id in [a, b, c, d] {
       expect lead.get("/samples/{id}").text_at("reason") == "too_little_overlap"
     }
+  })
+}
+
+test "a series that rests on two anchors leaves with the second, even if both go at the same time" {
+  with_server(() => {
+    lead = signed_in("lead")
+    anchors = [1, 2].map(seed => anchor(lead, "anchor {seed}", 1800, tree(seed, 1800, 1899)))
+    oak = date(lead, "oak", 1810, tree(3, 1810, 1889))
+    replies = simulate(only: [], () => {
+      tasks.map_index(2, at => lead.post("/samples/{anchors[at]}/withdraw", ""))
+    })
+
+    expect lead.get("/reference").int_at("series") == 0
+    [first, second] = replies.sorted_by(it => it.int_at("also_withdrawn.size")) else panic("two")
+    expect first.json_at("also_withdrawn") == "[]" and first.text_at("status") == "proposed"
+
+    // Nothing is left to date the second, whatever was there when its request began.
+    expect second.json_at("also_withdrawn") == json.encode([oak])
+    expect second.text_at("status") == "undated"
   })
 }
