@@ -1,14 +1,16 @@
 # Notes
 
 ## Open questions
-None.
+- **Should an anchor name its last year too?** Nothing is to be accepted unless the lead named both
+  years. An anchor still takes only `first_year`, since the lead sends its widths in the same request,
+  and nothing can change them in between. A `last_year` would catch a miscounted file.
 
 ## What must always hold
 1. My sample is never scored against a reference that includes it.
 2. A weak or nearly tied match never gets a date, and nor does one that is seen to jump.
 3. An accepted series has exactly one entry for each consecutive year, with missing rings marked.
 4. Nothing is in the reference unless the lead scientist accepted it, and named both its first and
-   its last year. An anchor's last year follows from the first year and the widths that they sent.
+   its last year. For an anchor, they name it by sending the widths.
 5. Nobody is asked to check a sample that they measured first, and a check changes only the rings
    that were sent back. The record of who measured it first stays.
 6. Two technicians never hold the same sample, and widths that were acknowledged survive a crash.

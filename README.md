@@ -100,7 +100,7 @@ carry an `Idempotency-Key`.
 ### Proved of the stored data, for every route and background job
 Each of these is also checked on every change.
 - Only the lead adds, removes or describes a sample, discards its widths, or changes the reference.
-- No new label has a control or invisible formatting character.
+- No new label has a control or invisible formatting character, by the Unicode library's categories.
 - Apart from a new anchor, a series is accepted exactly as it was proposed, and never edited. The
   acceptance names the lead who made it.
 - An acceptance records its place in the order, and whether it's an anchor's. Neither changes.
@@ -139,7 +139,7 @@ A change that would break one of these saves nothing. That no route tries to is 
 ### Only tested
 - The routes of the queue, against a plain list on generated days in the lab.
 - Which series leave with a withdrawn one, against a plain list on generated references.
-- That data from before that rule still opens, and keeps its series.
+- That older data still opens, and that its series leave only when they're named.
 - Rescoring after the reference changes.
 - That sound series make the matching better, whichever years they deepen.
 - That one freak or mistyped width leaves the other rings' pattern much as it was.
