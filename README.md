@@ -109,7 +109,8 @@ Each of these is also checked on every change.
 - After that, widths change only inside the stretch that was sent back, and only by the second
   technician who holds it.
 - A stretch stays as it is until it's answered, or the lead discards the widths. Each answer leaves
-  fewer rings unchecked, so a sample can't circulate forever unless the lead starts it again.
+  fewer rings that only one technician has seen, so a sample can't circulate forever unless the lead
+  starts it again.
 - Until a claim runs out, only its holder or the lead can change the sample.
 
 These proofs assume that the data was saved by this program, and that the server library rightly

@@ -30,13 +30,13 @@ pub fn changes_only_stretch(earlier: Sample?, later: Sample?, user: Str) -> Bool
     and now[now.size - outer..] == was[stretch.end..]
 }
 
-// A stretch stays as it is until its holder answers it, which leaves fewer rings unchecked. Nothing
-// else changes the marks, so only the lead can start a sample's rounds again.
+// A stretch stays as it is until its holder answers it, which leaves fewer rings seen only once.
+// Nothing else changes the marks, so only the lead can start a sample's rounds again.
 pub fn makes_progress(earlier: Sample?, later: Sample?, user: Str) -> Bool {
   some(:measured(was)) = earlier?.stage else return true
   some(:measured(now)) = later?.stage else return true
   if was.finding is not :reexamine(_) { return now.measurement == was.measurement }
-  now == was or (holds(earlier, user) and now.measurement.unchecked() < was.measurement.unchecked())
+  now == was or (holds(earlier, user) and now.measurement.seen_once() < was.measurement.seen_once())
 }
 
 pub fn discards_widths(earlier: Sample?, later: Sample?) -> Bool {

@@ -11,13 +11,13 @@ pub data Measurement { by: Text, widths: Widths, reexamined: List<Bool> }
   where reexamined.size == widths.size
 
 pub fn Measurement.new(by: Str, widths: Widths) -> Measurement {
-  claim result.by == by and result.widths == widths and result.unchecked() == widths.size
+  claim result.by == by and result.widths == widths and result.seen_once() == widths.size
 
   Measurement { by, widths, reexamined: List.filled(widths.size, false) }
 }
 
 // How many rings only the first technician has seen.
-pub fn Measurement.unchecked(self) -> Int { @reexamined.count(is_done => not is_done) }
+pub fn Measurement.seen_once(self) -> Int { @reexamined.count(is_done => not is_done) }
 
 // Puts a second technician's rings in place of a stretch. There may be more or fewer of them.
 // Returns none if the result wouldn't be a valid series.
@@ -36,7 +36,7 @@ pub fn Measurement.corrected(self, stretch: Stretch, rings: [Width?]) -> Measure
   }
 
   // So a sample can't circulate forever: each round leaves fewer rings that could be sent back.
-  claim if result is some(new) and @is_mostly_unchecked(stretch) { new.unchecked() < @unchecked() }
+  claim if result is some(new) and @is_mostly_seen_once(stretch) { new.seen_once() < @seen_once() }
 
   claim {
     spliced = @widths[..stretch.start] + rings + @widths[stretch.end..]
@@ -58,13 +58,13 @@ pub fn Measurement.corrected(self, stretch: Stretch, rings: [Width?]) -> Measure
 // A stretch goes back only if most of it is new.
 fn Measurement.needs_second_look(self, stretch: Stretch) -> Bool {
   require stretch.end <= @widths.size
-  claim result == @is_mostly_unchecked(stretch)
+  claim result == @is_mostly_seen_once(stretch)
 
   rings = @reexamined[stretch.start..stretch.end]
   rings.count(is_done => is_done) * 2 < rings.size
 }
 
-pub spec fn Measurement.is_mostly_unchecked(self, stretch: Stretch) -> Bool {
+pub spec fn Measurement.is_mostly_seen_once(self, stretch: Stretch) -> Bool {
   stretch.end <= @reexamined.size
     and @reexamined[stretch.start..stretch.end].count(is_done => not is_done) * 2
       > stretch.end - stretch.start
@@ -78,7 +78,7 @@ pub type Scored {
   pub readonly finding: Finding,
   pub readonly reference_version: Int,
 }
-  claim if @finding is :reexamine(found) { @measurement.is_mostly_unchecked(found.stretch) }
+  claim if @finding is :reexamine(found) { @measurement.is_mostly_seen_once(found.stretch) }
   claim if @finding is :proposed(proposal) { proposal.series.widths == @measurement.widths }
 
 pub Scored is store.Row, Equal
@@ -107,7 +107,7 @@ pub fn Scored.new(
       found.has(next)
     } else {
       result.finding == :undated(:unresolved_break)
-        and every it in found { not measurement.is_mostly_unchecked(it.stretch) }
+        and every it in found { not measurement.is_mostly_seen_once(it.stretch) }
     }
   }
 

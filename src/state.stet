@@ -232,7 +232,7 @@ pub State is saved_state.Stored {
       custody.makes_progress(earlier, later, tx.user_id)
     })
 
-    kept_progress = tx.keeps_rule("each round leaves fewer rings unchecked", progress)
+    kept_progress = tx.keeps_rule("each round leaves fewer rings seen only once", progress)
     proved require kept_progress
 
     widths_stay = samples.all_changes(before.samples, (_, earlier, later) => {

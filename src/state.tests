@@ -230,7 +230,7 @@ test "widths aren't changed by someone who doesn't hold the stretch, or who meas
   expect objection(lead_role, accepted(1900, [5, 6]), measured("bo", [5, 7])) == outside_stretch
 }
 
-test "each round leaves fewer rings unchecked" {
+test "each round leaves fewer rings seen only once" {
   (free, measurement, stretch) = sent_back("bo")
   confirmed = measurement.corrected(stretch, measurement.widths[stretch.start..stretch.end])
     else panic("refused")
@@ -238,7 +238,7 @@ test "each round leaves fewer rings unchecked" {
   expect objection(technician, held_by("ann", 1h, free), marked) is none
 
   (earlier, later) = each((held_by("ann", 1h, free), unmarked), (free, marked), (marked, unmarked))
-  expect objection(lead_role, earlier, later) == "each round leaves fewer rings unchecked"
+  expect objection(lead_role, earlier, later) == "each round leaves fewer rings seen only once"
 }
 
 test "an acceptance records its place, and keeps it" {
