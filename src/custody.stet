@@ -19,8 +19,20 @@ pub fn keeps_first_technician(earlier: Sample?, later: Sample?) -> Bool {
 pub fn changes_only_stretch(earlier: Sample?, later: Sample?, user: Str) -> Bool {
   was = widths_of(earlier) else return true
   now = widths_of(later) else return true
-  if now == was { return true }
+  now == was or is_answer(earlier, was, now, user)
+}
 
+// Only an answer marks rings as reexamined. Every other mark stays with its ring, even as the
+// series is accepted or withdrawn.
+pub fn marks_only_answers(earlier: Sample?, later: Sample?, user: Str) -> Bool {
+  now = marks_of(later) else return true
+  was = marks_of(earlier) else return not now.has(true)
+  now == was or is_answer(earlier, was, now, user)
+}
+
+// Whether this user is the second technician who holds the sample, and `was` and `now`, which have
+// an item for each ring, differ only in the stretch that was sent back.
+fn is_answer<T: Equal>(earlier: Sample?, was: [T], now: [T], user: Str) -> Bool {
   stretch = sent_back(earlier) else return false
   outer = was.size - stretch.end
   holds(earlier, user)
@@ -60,6 +72,14 @@ fn widths_of(row: Sample?) -> Widths? {
     :unmeasured => none
     :measured(scored) => scored.measurement.widths
     :accepted(acceptance) => acceptance.series.widths
+  }
+}
+
+fn marks_of(row: Sample?) -> List<Bool>? {
+  match try row?.stage {
+    :unmeasured => none
+    :measured(scored) => scored.measurement.reexamined
+    :accepted(it) => it.reexamined else List.filled(it.series.widths.size, false)
   }
 }
 

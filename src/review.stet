@@ -59,6 +59,7 @@ fn accept(lead: Staff<Text>, request: Request, id: Str, agreed: Agreed) -> Respo
       accepted_by: tx.user_id,
       reference_version: state.reference_version,
       needs_support: true,
+      reexamined: measurement.reexamined,
     })
 
     state.samples.put(id, sample)

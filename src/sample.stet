@@ -38,10 +38,16 @@ pub data Acceptance {
   // saved without these two fields come first, and stay as anchors do.
   reference_version: Int = 0,
   needs_support: Bool = false,
-}
+
+  // Its measurement's marks. An anchor has none, and nor has a series from before they were kept.
+  reexamined: List<Bool>? = none,
+} where reexamined is not some(marks) or marks.size == series.widths.size
 
 // What's left of it once it's withdrawn.
-pub fn Acceptance.measurement(self) -> Measurement { Measurement(@measured_by, @series.widths) }
+pub fn Acceptance.measurement(self) -> Measurement {
+  reexamined = @reexamined else return Measurement(@measured_by, @series.widths)
+  Measurement { by: @measured_by, widths: @series.widths, reexamined }
+}
 
 // A stage as clients see it, and filter by it.
 pub type Status = unmeasured | reexamine | undated | proposed | accepted

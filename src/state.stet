@@ -235,6 +235,15 @@ pub State is saved_state.Stored {
     kept_progress = tx.keeps_rule("each round leaves fewer rings seen only once", progress)
     proved require kept_progress
 
+    marks_are_earned = samples.all_changes(before.samples, (_, earlier, later) => {
+      custody.marks_only_answers(earlier, later, tx.user_id)
+    })
+
+    tx.guard_rule(
+      "just the rings that a second technician answered for are marked",
+      marks_are_earned,
+    )
+
     widths_stay = samples.all_changes(before.samples, (_, earlier, later) => {
       is_lead or not custody.discards_widths(earlier, later)
     })
@@ -279,10 +288,11 @@ pub State is saved_state.Stored {
 
     tx.guard_rule("a copy of an accepted series never enters the reference", no_new_copy)
 
-    // Three of the rules that use `guard_rule` are proved here, from `is_valid`.
+    // Four of the rules that use `guard_rule` are proved here, from `is_valid`.
     if not tx.skips_proof {
       proved require if before.is_valid() { after.is_valid() }
       proved require if before.is_valid() { in_stretch }
+      proved require if before.is_valid() { marks_are_earned }
       proved require if before.is_valid() { claims_are_respected }
       proved require if before.is_valid() { second_is_another }
     }

@@ -51,6 +51,7 @@ fn accepted(
   by: Str = "ann",
   joined: Int = version,
   needs_support: Bool = false,
+  reexamined: List<Bool>? = none,
 ) -> Sample {
   series = Series { first_year, widths }
   Sample {
@@ -61,6 +62,7 @@ fn accepted(
       accepted_by: by,
       reference_version: joined,
       needs_support,
+      reexamined,
     }),
   }
 }
@@ -239,6 +241,58 @@ test "each round leaves fewer rings seen only once" {
 
   (earlier, later) = each((held_by("ann", 1h, free), unmarked), (free, marked), (marked, unmarked))
   expect objection(lead_role, earlier, later) == "each round leaves fewer rings seen only once"
+}
+
+// The measurement, with these rings marked as well.
+fn marking(take measurement: Measurement, start: Int, end: Int) -> Measurement {
+  for ring in start..end { measurement.reexamined[ring] = true }
+  measurement
+}
+
+test "just the rings that a second technician answered for are marked" {
+  (free, first, Stretch { start, end }) = sent_back("bo")
+  (own, own_first, _) = sent_back("ann")
+  (held, nothing) = (held_by("ann", 1h, free), Reference([]))
+  expect objection(lead_role, held, scored(marking(first, start, end), nothing)) is none
+
+  (earlier, later) = each(
+    (held, marking(first, start - 1, end)),
+    (held, marking(first, start, end + 1)),
+    (held_by("ann", 1h, own), marking(own_first, start, end)),
+    (held_by("ann", 1h), marking(own_first, 0, 1)),
+  )
+
+  expect objection(lead_role, earlier, scored(later, nothing))
+    == "just the rings that a second technician answered for are marked"
+}
+
+test "marks are neither made nor lost as a series is accepted or withdrawn" {
+  widths = wood.tree(1, 1800, 100)
+  (unmarked, forest) = (Measurement("bo", widths), wood.forest(1750, 200))
+  marked = marking(unmarked, 10, 20)
+  remembers = accepted(1800, widths, needs_support: true, reexamined: marked.reexamined)
+  forgets = accepted(1800, widths, needs_support: true)
+  expect objection(lead_role, scored(marked, forest), remembers, [anchor(1750)]) is none
+  expect objection(lead_role, remembers, scored(marked, forest)) is none
+
+  (earlier, later): (Sample?, Sample) = each(
+    (scored(marked, forest), forgets),
+    (scored(unmarked, forest), remembers),
+    (remembers, scored(unmarked, forest)),
+    (forgets, scored(marked, forest)),
+    (none, accepted(1800, widths, measured_by: "ann", reexamined: marked.reexamined)),
+  )
+
+  expect objection(lead_role, earlier, later, [anchor(1750)])
+    == "just the rings that a second technician answered for are marked"
+}
+
+test "a withdrawn series remembers which of its rings were reexamined" {
+  var state = State {}
+  state.samples.put("a", accepted(1900, [5, 6, 7], reexamined: [false, true, false]))
+  _ = state.withdraw("a")
+  expect state.sample("a").rescorable()?.measurement
+    == Measurement { by: "bo", widths: [5, 6, 7], reexamined: [false, true, false] }
 }
 
 test "an acceptance records its place, and keeps it" {
