@@ -47,8 +47,15 @@ fn is_answer<T: Equal>(earlier: Sample?, was: [T], now: [T], user: Str) -> Bool 
 pub fn makes_progress(earlier: Sample?, later: Sample?, user: Str) -> Bool {
   some(:measured(was)) = earlier?.stage else return true
   some(:measured(now)) = later?.stage else return true
-  if was.finding is not :reexamine(_) { return now.measurement == was.measurement }
+  if sent_back(earlier) is none { return now.measurement == was.measurement }
   now == was or (holds(earlier, user) and now.measurement.seen_once() < was.measurement.seen_once())
+}
+
+// The member who is named as sending rings back in this change, if anyone is.
+pub fn newly_requested_by(earlier: Sample?, later: Sample?) -> Text? {
+  some(:measured(now)) = later?.stage else return none
+  :doubted(doubt) = now.finding else return none
+  if earlier?.stage == later?.stage { none } else { doubt.requested_by }
 }
 
 pub fn discards_widths(earlier: Sample?, later: Sample?) -> Bool {
@@ -64,7 +71,11 @@ fn holds(row: Sample?, user: Str) -> Bool { row?.lease is some(lease) and lease.
 
 fn sent_back(row: Sample?) -> Stretch? {
   some(:measured(scored)) = row?.stage else return none
-  if scored.finding is :reexamine(found) { found.stretch } else { none }
+  match scored.finding {
+    :reexamine(found) => found.stretch
+    :doubted(doubt) => doubt.stretch
+    :undated(_) | :proposed(_) => none
+  }
 }
 
 fn widths_of(row: Sample?) -> Widths? {

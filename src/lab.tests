@@ -70,3 +70,14 @@ pub fn accept_as(client: TestClient, id: Str, first_year: Int, last_year: Int) -
   body = json.object().put("first_year", first_year).put("last_year", last_year)
   client.post("/samples/{id}/accept", body.finish())
 }
+
+pub fn send_back(client: TestClient, id: Str, first_ring: Int, last_ring: Int) -> Reply {
+  body = json.object().put("first_ring", first_ring).put("last_ring", last_ring)
+  client.post("/samples/{id}/reexamine", body.finish())
+}
+
+// Claims a sample that was sent back, and finds the widths that its first technician did.
+pub fn confirm(technician: TestClient, id: Str) -> Reply {
+  sent = technician.post("/samples/{id}/claim", "")
+  correct(technician, sent, json.decode<List<Width?>>(sent.json_at("stretch.widths")))
+}

@@ -4,8 +4,8 @@ import server/access_test { Customer }
 import server/request_search
 import server/scenarios { TestClient, wait }
 import ./lab {
-  accept_as, anchor, correct, hire, lead_with_reference, measure, register, signed_in, true_rings,
-  widths_body, with_server,
+  accept_as, anchor, confirm, correct, hire, lead_with_reference, measure, register, send_back,
+  signed_in, true_rings, widths_body, with_server,
 }
 import ./rings { Years }
 import ./wood
@@ -90,7 +90,10 @@ fn set_up_lab(name: Str) -> Customer {
   sent = second.post("/samples/{elm}/claim", "")
   expect correct(second, sent, true_rings(sent, tree)).status() == 200
   expect lead.post("/samples/{elm}/remeasure", "").status() == 200
-  _ = measure(first, register(lead, "{name} yew"), tree)
+  yew = register(lead, "{name} yew")
+  _ = measure(first, yew, tree)
+  expect send_back(lead, yew, 1, 10).status() == 200
+  expect confirm(second, yew).status() == 200
 
   // The same stretch is left open, so that the correction above works when it's replayed.
   _ = measure(first, elm, wood.overlooking(tree, 60))
@@ -110,6 +113,7 @@ fn set_up_lab(name: Str) -> Customer {
       "/samples/:id/accept",
       "/samples/:id/withdraw",
       "/samples/:id/remeasure",
+      "/samples/:id/reexamine",
     ],
   }
 }

@@ -3,7 +3,7 @@ import server/store
 import ./breaks { Break }
 import ./dating { Proposal, Reason }
 import ./reference { Reference }
-import ./rings { Stretch, Width, Widths, Year }
+import ./rings { Stretch, Width, Widths, Year, Years }
 
 // `by` is the member who measured the whole sample, and `reexamined` says of each ring whether
 // someone else has since.
@@ -70,7 +70,19 @@ pub spec fn Measurement.is_mostly_seen_once(self, stretch: Stretch) -> Bool {
       > stretch.end - stretch.start
 }
 
-pub type Finding = reexamine(Break) | undated(Reason) | proposed(Proposal)
+// Rings that the lead sent back. `years` are those that were proposed, if any were.
+pub data Doubt { stretch: Stretch, requested_by: Text, years: Years? }
+
+pub type Finding = reexamine(Break) | undated(Reason) | proposed(Proposal) | doubted(Doubt)
+
+// The rings that are waiting for a second technician, whoever asked for that.
+pub fn Finding.sent_back(self) -> Stretch? {
+  match self {
+    :reexamine(found) => found.stretch
+    :doubted(doubt) => doubt.stretch
+    :undated(_) | :proposed(_) => none
+  }
+}
 
 // Only this module can make one, so a finding can't be attached to widths that didn't earn it.
 pub type Scored {
@@ -79,6 +91,7 @@ pub type Scored {
   pub readonly reference_version: Int,
 }
   claim if @finding is :reexamine(found) { @measurement.is_mostly_seen_once(found.stretch) }
+  claim if @finding is :doubted(doubt) { @measurement.is_mostly_seen_once(doubt.stretch) }
   claim if @finding is :proposed(proposal) { proposal.series.widths == @measurement.widths }
 
 pub Scored is store.Row, Equal
@@ -126,4 +139,21 @@ pub fn Scored.new(
 // Stands in for a score until the reference moves on from this version, and the widths are scored.
 pub fn Scored.awaited(measurement: Measurement, reference_version: Int) -> Scored {
   Scored { measurement, finding: :undated(:awaiting_score), reference_version }
+}
+
+// Sends these rings back for the lead. Returns none if half of them or more have been reexamined.
+pub fn Scored.doubted(self, stretch: Stretch, lead: Str) -> Scored? {
+  require stretch.end <= @measurement.widths.size
+  claim (result is not none) == @measurement.is_mostly_seen_once(stretch)
+  claim if result is some(new) {
+    new.measurement == @measurement
+      and new.finding is :doubted(doubt)
+      and doubt.stretch == stretch
+      and doubt.requested_by == lead
+      and doubt.years == if @finding is :proposed(it) { some(it.series.years()) } else { none }
+  }
+
+  if not @measurement.needs_second_look(stretch) { return none }
+  years: Years? = if @finding is :proposed(proposal) { proposal.series.years() } else { none }
+  Scored { ..self, finding: :doubted(Doubt { stretch, requested_by: lead, years }) }
 }

@@ -3,8 +3,8 @@ import error
 import json { Json }
 import server/http { Request, Response, SignedIn }
 import server/verbs { Verbs }
-import ./measurement { Measurement, Scored }
-import ./rings { Width, Widths }
+import ./measurement { Measurement }
+import ./rings { Stretch, Width, Widths }
 import ./sample { Sample }
 import ./scoring
 import ./state { database }
@@ -45,17 +45,22 @@ fn submit_correction(
 
 fn corrected_measurement(sample: Sample, technician: Str, correction: Correction) -> Measurement {
   check_holder(sample, technician)
-  :measured(Scored { measurement, finding: :reexamine(found), .. }) = sample.stage
+  (measurement, stretch) = sent_back(sample)
     else fail error.conflict("that sample has no stretch to correct", code: "wrong_status")
 
-  if correction.first_ring != found.stretch.start + 1 or correction.last_ring != found.stretch.end {
+  if correction.first_ring != stretch.start + 1 or correction.last_ring != stretch.end {
     fail error.conflict("that isn't the stretch that was sent back", code: "wrong_stretch")
   }
 
-  measurement.corrected(found.stretch, correction.widths) else fail error.bad_request(
+  measurement.corrected(stretch, correction.widths) else fail error.bad_request(
     "the series would have over 5,000 rings, or begin or end with a missing one",
     code: "bad_series",
   )
+}
+
+fn sent_back(sample: Sample) -> (Measurement, Stretch)? {
+  :measured(scored) = sample.stage else return none
+  (scored.measurement, try scored.finding.sent_back())
 }
 
 fn check_holder(sample: Sample, technician: Str) {

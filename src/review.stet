@@ -6,7 +6,7 @@ import server/http { Request, Response, SignedIn, Staff }
 import server/verbs { Verbs }
 import ./dating { Proposal }
 import ./measurement { Measurement, Scored }
-import ./rings { Series, Year, Years }
+import ./rings { Series, Stretch, Year, Years }
 import ./sample { Acceptance, Sample }
 import ./scoring
 import ./state { database, whole_reference }
@@ -15,6 +15,7 @@ import ./views { ReportView, SampleView }
 pub fn add_routes(edit router: http.Router<Text>) {
   router.read("GET /samples/:id/alignment", show_alignment)
   router.write("POST /samples/:id/remeasure", remeasure)
+  router.write("POST /samples/:id/reexamine", send_back)
   router.with(whole_reference, group => {
     group.write("POST /samples/:id/accept", accept)
     group.write("POST /samples/:id/withdraw", withdraw)
@@ -129,4 +130,46 @@ fn remeasure(lead: Staff<Text>, request: Request, id: Str) -> Response {
     state.samples.put(id, sample)
     http.json_of(200, views.summary(id, sample))
   })
+}
+
+// These have no bounds, since a wrong status is reported before wrong rings.
+data Doubted is Json { first_ring: Int, last_ring: Int }
+
+// Queues any rings that the lead doubts for a second technician.
+fn send_back(lead: Staff<Text>, request: Request, id: Str, rings: Doubted) -> Response {
+  database.write(request, lead, (state, tx) => {
+    var sample = state.sample(id)
+    sample.stage = :measured(with_doubt(sample, rings, tx.user_id))
+    state.samples.put(id, sample)
+    http.json_of(200, views.summary(id, sample))
+  })
+}
+
+fn with_doubt(sample: Sample, rings: Doubted, lead: Str) -> Scored {
+  claim succeeds
+    == (sample.status() is :proposed | :undated
+      and sample.stage is :measured(scored)
+      and scored.finding is not :undated(:duplicate(_))
+      and 1 <= rings.first_ring <= rings.last_ring <= scored.measurement.widths.size
+      and scored.measurement.reexamined[rings.first_ring - 1..rings.last_ring].count(it => it) * 2
+        < rings.last_ring - rings.first_ring + 1)
+
+  // Just the rings that were named go back.
+  claim if succeeds {
+    result.finding is :doubted(doubt)
+      and doubt.stretch.start + 1 == rings.first_ring
+      and doubt.stretch.end == rings.last_ring
+  }
+
+  scored = sample.rescorable() else fail wrong_status("that sample isn't proposed or undated")
+  if scored.finding is :undated(:duplicate(_)) { fail wrong_status("that sample is a copy") }
+  if not (1 <= rings.first_ring <= rings.last_ring <= scored.measurement.widths.size) {
+    fail error.bad_request("those rings are out of order or outside the series", code: "bad_rings")
+  }
+
+  scored.doubted(Stretch { start: rings.first_ring - 1, end: rings.last_ring }, lead)
+    else fail error.conflict(
+      "half of those rings or more have been reexamined",
+      code: "already_reexamined",
+    )
 }

@@ -56,7 +56,7 @@ pub fn Sample.status(self) -> Status {
   match @stage {
     :unmeasured => :unmeasured
     :measured(scored) => match scored.finding {
-      :reexamine(_) => :reexamine
+      :reexamine(_) | :doubted(_) => :reexamine
       :undated(_) => :undated
       :proposed(_) => :proposed
     }
@@ -78,7 +78,7 @@ pub fn Sample.dated_series(self) -> Series? {
 // The score, if it should follow the reference as that changes. A stretch that was sent back stays
 // as it is, since a technician may be looking at it.
 pub fn Sample.rescorable(self) -> Scored? {
-  if @stage is :measured(scored) and scored.finding is not :reexamine(_) { scored } else { none }
+  if @stage is :measured(scored) and scored.finding.sent_back() is none { scored } else { none }
 }
 
 pub fn Sample.is_held_by_other(self, technician: Str, now: Moment) -> Bool {
@@ -98,7 +98,8 @@ pub fn Sample.is_open_to(self, technician: Str, now: Moment) -> Bool {
   if @is_held_by_other(technician, now) { return false }
   match @stage {
     :unmeasured => true
-    :measured(scored) => scored.finding is :reexamine(_) and scored.measurement.by != technician
+    :measured(scored) =>
+      scored.finding.sent_back() is not none and scored.measurement.by != technician
     :accepted(_) => false
   }
 }
@@ -106,7 +107,7 @@ pub fn Sample.is_open_to(self, technician: Str, now: Moment) -> Bool {
 // It needs widths, or a check of someone else's.
 pub spec fn Sample.has_work_for(self, technician: Str) -> Bool {
   @stage is :unmeasured
-    or (@stage is :measured(Scored { measurement, finding: :reexamine(_), .. })
+    or (@stage is :measured(Scored { measurement, finding: :reexamine(_) | :doubted(_), .. })
       and measurement.by != technician)
 }
 
@@ -174,6 +175,15 @@ fn Sample.guessed_years(self) -> Years? {
     } else {
       result == @estimate
     }
+  }
+
+  // If the lead sent it back, that's the years that were proposed.
+  claim if @stage is :measured(Scored { finding: :doubted(doubt), .. }) {
+    result == if doubt.years is none { @estimate } else { doubt.years }
+  }
+
+  if @stage is :measured(Scored { finding: :doubted(doubt), .. }) {
+    return doubt.years else @estimate
   }
 
   if @stage is :measured(scored)

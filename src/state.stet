@@ -244,6 +244,15 @@ pub State is saved_state.Stored {
       marks_are_earned,
     )
 
+    lead_doubts = samples.all_changes(before.samples, (_, earlier, later) => {
+      requester = custody.newly_requested_by(earlier, later) else return true
+      is_lead and requester == tx.user_id
+    })
+
+    kept_lead_doubts =
+      tx.keeps_rule("only the lead sends rings back, under their own name", lead_doubts)
+    proved require kept_lead_doubts
+
     widths_stay = samples.all_changes(before.samples, (_, earlier, later) => {
       is_lead or not custody.discards_widths(earlier, later)
     })

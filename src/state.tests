@@ -243,6 +243,31 @@ test "each round leaves fewer rings seen only once" {
   expect objection(lead_role, earlier, later) == "each round leaves fewer rings seen only once"
 }
 
+// The row once this member has sent back its first two rings.
+fn doubted(sample: Sample, by: Str) -> Sample {
+  scored = sample.rescorable()?.doubted(Stretch { start: 0, end: 2 }, by) else panic("refused")
+  Sample { ..sample, stage: :measured(scored) }
+}
+
+test "only the lead sends rings back, under their own name, and that changes no width" {
+  oak = measured("bo", [5, 6, 7])
+  expect objection(lead_role, oak, doubted(oak, "ann")) is none
+  expect objection(technician, doubted(oak, "cy"), held_by("ann", 1h, doubted(oak, "cy"))) is none
+  expect objection(lead_role, oak, doubted(measured("bo", [5, 9, 7]), "ann")) == outside_stretch
+
+  (role, by) = each((technician, "ann"), (lead_role, "cy"))
+  expect objection(role, oak, doubted(oak, by))
+    == "only the lead sends rings back, under their own name"
+}
+
+test "the lead's stretch stays until it's answered, and the answer changes only its rings" {
+  (oak, measurement) = (measured("bo", [4, 5, 6]), Measurement("bo", [4, 5, 6]))
+  held = held_by("ann", 1h, doubted(oak, "cy"))
+  expect objection(technician, held, spliced(measurement, 0, 2)) is none
+  expect objection(technician, held, spliced(measurement, 0, 3)) == outside_stretch
+  expect objection(lead_role, held, oak) == "each round leaves fewer rings seen only once"
+}
+
 // The measurement, with these rings marked as well.
 fn marking(take measurement: Measurement, start: Int, end: Int) -> Measurement {
   for ring in start..end { measurement.reexamined[ring] = true }

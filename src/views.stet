@@ -3,7 +3,7 @@ import json { Json }
 import ./alignment { Fit, Ranking }
 import ./breaks { Break }
 import ./dating { Reason, Report }
-import ./measurement { Scored }
+import ./measurement { Doubt, Scored }
 import ./rings { Entry, Stretch, Width, Widths, Years }
 import ./sample { Sample, Status }
 
@@ -34,8 +34,9 @@ pub data RankingView { best: FitView, runner_up: FitView? }
 pub data StretchView {
   first_ring: Int,
   last_ring: Int,
-  likeliest_ring: Int,
-  rings_missing: Int?,
+  likeliest_ring: Int? = none,
+  rings_missing: Int? = none,
+  requested_by: Text? = none,
   widths: List<Width?>,
 }
 
@@ -73,6 +74,17 @@ fn of_break(found: Break, widths: Widths) -> StretchView {
   }
 }
 
+fn of_doubt(doubt: Doubt, widths: Widths) -> StretchView {
+  claim result.is_of(doubt.stretch, widths)
+
+  StretchView {
+    first_ring: doubt.stretch.start + 1,
+    last_ring: doubt.stretch.end,
+    requested_by: doubt.requested_by,
+    widths: widths[doubt.stretch.start..doubt.stretch.end],
+  }
+}
+
 spec fn StretchView.is_of(self, stretch: Stretch, widths: Widths) -> Bool {
   @first_ring == stretch.start + 1
     and @last_ring == stretch.end
@@ -92,6 +104,8 @@ pub fn summary(id: Str, sample: Sample) -> SampleView {
 
   claim if sample.stage is :measured(Scored { measurement, finding: :reexamine(found), .. }) {
     result.stretch is some(shown) and shown.is_of(found.stretch, measurement.widths)
+  } else if sample.stage is :measured(Scored { measurement, finding: :doubted(doubt), .. }) {
+    result.stretch is some(shown) and shown.is_of(doubt.stretch, measurement.widths)
   } else {
     result.stretch is none
   }
@@ -111,6 +125,7 @@ pub fn summary(id: Str, sample: Sample) -> SampleView {
       view.measured_by = scored.measurement.by
       match scored.finding {
         :reexamine(found) => view.stretch = of_break(found, scored.measurement.widths)
+        :doubted(doubt) => view.stretch = of_doubt(doubt, scored.measurement.widths)
         :undated(reason) => {
           view.reason = name_of(reason)
           view.duplicate_of = original_in(reason)
