@@ -4,6 +4,7 @@ import json { Json }
 import server/http { Created, Reply, Request, Response, SignedIn, Staff }
 import server/verbs { Verbs }
 import ./coverage { Span }
+import ./overhang { Extent }
 import ./rings { Series, Widths, Year, Years }
 import ./sample { Acceptance, NewLabel, Sample, Status }
 import ./state { database, whole_reference }
@@ -25,7 +26,7 @@ fn register(lead: Staff<Text>, request: Request, new: NewSample) -> Response {
     id = tx.new_id()
     sample = Sample { label: new.label, estimate: new.estimate }
     state.add_sample(id, sample)
-    Created(views.summary(id, sample)).respond()
+    Created(views.summary(id, sample, state)).respond()
   })
 }
 
@@ -52,7 +53,7 @@ fn add_anchor(lead: Staff<Text>, request: Request, new: NewAnchor) -> Response {
       fail error.conflict("those widths are a copy of an accepted series", code: "duplicate")
     }
 
-    Created(views.summary(id, sample)).respond()
+    Created(views.summary(id, sample, state)).respond()
   })
 }
 
@@ -63,12 +64,21 @@ data SamplePage is Json { samples: List<SampleView>, next: Text? }
 
 fn list(_: SignedIn<Text>, request: Request, wanted: Wanted) -> SamplePage {
   database.read(request, state => {
+    var extent: Extent? = none
     page = if wanted.status is some(status) {
       state.samples
         .all_with_key(it => it.status, status.name)
-        .page(wanted.from, wanted.limit, (id, it) => views.summary(id, it))
+        .page(
+          wanted.from,
+          wanted.limit,
+          (id, it) => views.summary_in_list(id, it, state, edit extent),
+        )
     } else {
-      state.samples.all().page(wanted.from, wanted.limit, (id, it) => views.summary(id, it))
+      state.samples.all().page(
+        wanted.from,
+        wanted.limit,
+        (id, it) => views.summary_in_list(id, it, state, edit extent),
+      )
     }
 
     SamplePage { samples: page.items, next: page.next }
@@ -76,7 +86,7 @@ fn list(_: SignedIn<Text>, request: Request, wanted: Wanted) -> SamplePage {
 }
 
 fn show(_: SignedIn<Text>, request: Request, id: Str) -> SampleView {
-  database.read(request, state => views.detail(id, state.sample(id)))
+  database.read(request, state => views.detail(id, state.sample(id), state))
 }
 
 fn remove(lead: Staff<Text>, request: Request, id: Str) -> Response {

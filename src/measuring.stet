@@ -81,6 +81,6 @@ fn submit(
     sample.stage = :measured(scoring.confirm(prepared, measure(sample, tx.user_id)))
     sample.lease = none
     state.samples.put(id, sample)
-    http.json_of(200, views.summary(id, sample))
+    http.json_of(200, views.summary(id, sample, state))
   })
 }

@@ -101,7 +101,7 @@ fn show_queue(caller: SignedIn<Text>, request: Request) -> Queue {
     ids = ranked(state, state.coverage(), caller.id, now)
     Queue {
       waiting: ids.size,
-      samples: ids.first_items(most_shown).map(id => views.summary(id, state.sample(id))),
+      samples: ids.first_items(most_shown).map(id => views.summary(id, state.sample(id), state)),
     }
   })
 }
@@ -139,7 +139,7 @@ fn lend(edit state: State, tx: Tx, id: Str) -> Response {
   }
 
   state.samples.put(id, sample)
-  http.json_of(200, views.summary(id, sample))
+  http.json_of(200, views.summary(id, sample, state))
 }
 
 // The lead may release anyone's claim.

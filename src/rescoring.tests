@@ -121,6 +121,6 @@ test "a series that left with another awaits its score, and doesn't get one from
   state.reference_version = 2
   expect state.withdraw("anchor") == ["oak"]
   save(edit state, edit tx, "", Rescored { id: "oak", scored: late })
-  shown = json.encode(views.summary("oak", state.sample("oak")))
+  shown = json.encode(views.summary("oak", state.sample("oak"), state))
   expect shown.contains(`"status":"undated"`) and shown.contains(`"reason":"awaiting_score"`)
 }

@@ -64,7 +64,7 @@ fn accept(lead: Staff<Text>, request: Request, id: Str, agreed: Agreed) -> Respo
     })
 
     state.samples.put(id, sample)
-    http.json_of(200, views.detail(id, sample))
+    http.json_of(200, views.detail(id, sample, state))
   })
 }
 
@@ -112,7 +112,7 @@ fn withdraw(lead: Staff<Text>, request: Request, id: Str) -> Response {
       state.samples.put(id, sample)
     }
 
-    shown = views.summary(id, state.sample(id))
+    shown = views.summary(id, state.sample(id), state)
     http.json_of(200, Withdrawal { sample: format.Flat(shown), also_withdrawn })
   })
 }
@@ -128,7 +128,7 @@ fn remeasure(lead: Staff<Text>, request: Request, id: Str) -> Response {
     sample.stage = :unmeasured
     sample.lease = none
     state.samples.put(id, sample)
-    http.json_of(200, views.summary(id, sample))
+    http.json_of(200, views.summary(id, sample, state))
   })
 }
 
@@ -141,7 +141,7 @@ fn send_back(lead: Staff<Text>, request: Request, id: Str, rings: Doubted) -> Re
     var sample = state.sample(id)
     sample.stage = :measured(with_doubt(sample, rings, tx.user_id))
     state.samples.put(id, sample)
-    http.json_of(200, views.summary(id, sample))
+    http.json_of(200, views.summary(id, sample, state))
   })
 }
 

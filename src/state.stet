@@ -9,6 +9,7 @@ import ./copies
 import ./coverage { Coverage }
 import ./custody
 import ./measurement { Scored }
+import ./overhang { Extent }
 import ./reference { Reference, Source }
 import ./rings { Series, Widths }
 import ./sample { Acceptance, Sample, Status, has_invisible_char }
@@ -64,6 +65,25 @@ pub fn State.add_sample(edit self, id: Str, take sample: Sample) {
 pub fn State.coverage(self) -> Coverage {
   rows = @samples.all_with_key(it => it.status, Status.accepted.name).values()
   Coverage(rows.filter_map(sample => accepted_series(sample)))
+}
+
+pub fn State.extent(self) -> Extent {
+  claim every year: Int {
+    result.has(year) == any id: Text { @spans(id, year) }
+  }
+
+  var extent = Extent()
+  for row in @samples.all_with_key(it => it.status, Status.accepted.name) {
+    if row.value().stage is :accepted(acceptance) { extent.add(acceptance.series.years()) }
+  }
+
+  extent
+}
+
+// Whether this sample is accepted, and the year is from its first to its last.
+spec fn State.spans(self, id: Text, year: Int) -> Bool {
+  accepted_series(@samples.row(id)) is some(series)
+    and 0 <= year - series.first_year < series.widths.size
 }
 
 // What a sample is scored against. package.stet lets no other module make a Reference.

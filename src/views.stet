@@ -4,8 +4,10 @@ import ./alignment { Fit, Ranking }
 import ./breaks { Break }
 import ./dating { Reason, Report }
 import ./measurement { Doubt, Scored }
+import ./overhang { Extent }
 import ./rings { Entry, Stretch, Width, Widths, Years }
 import ./sample { Sample, Status }
+import ./state { State }
 
 pub data SampleView {
   id: Text,
@@ -18,6 +20,7 @@ pub data SampleView {
   accepted_by: Text? = none,
   years: Years? = none,
   fit: RankingView? = none,
+  unchecked: List<RunView>? = none,
   reason: Text? = none,
   duplicate_of: Text? = none,
   stretch: StretchView? = none,
@@ -31,6 +34,10 @@ pub data FitView { first_year: Int, t: F64, overlap: Int }
 pub data RankingView { best: FitView, runner_up: FitView? }
 
 // Clients count rings from 1, at the pith.
+pub data RunView { first_ring: Int, last_ring: Int }
+
+pub fn of_run(run: Stretch) -> RunView { RunView { first_ring: run.start + 1, last_ring: run.end } }
+
 pub data StretchView {
   first_ring: Int,
   last_ring: Int,
@@ -93,7 +100,19 @@ spec fn StretchView.is_of(self, stretch: Stretch, widths: Widths) -> Bool {
 }
 
 // Everything but the whole series of widths.
-pub fn summary(id: Str, sample: Sample) -> SampleView {
+pub fn summary(id: Str, sample: Sample, state: State) -> SampleView {
+  var extent: Extent? = none
+  summary_in_list(id, sample, state, edit extent)
+}
+
+// Finding the reference's years reads every accepted series. So that's left until a proposal needs
+// them, and they're kept in `extent` for the rest of the list.
+pub fn summary_in_list(id: Str, sample: Sample, state: State, edit extent: Extent?) -> SampleView {
+  if extent is none and sample.status() is :proposed { extent = state.extent() }
+  of_sample(id, sample, extent else Extent())
+}
+
+fn of_sample(id: Str, sample: Sample, extent: Extent) -> SampleView {
   // Only a proposed or accepted sample shows years, and they're its series'.
   claim match sample.dated_series() {
     some(series) => result.years is some(years)
@@ -108,6 +127,13 @@ pub fn summary(id: Str, sample: Sample) -> SampleView {
     result.stretch is some(shown) and shown.is_of(doubt.stretch, measurement.widths)
   } else {
     result.stretch is none
+  }
+
+  claim if sample.stage is :measured(Scored { measurement, finding: :proposed(proposal), .. }) {
+    result.unchecked
+      == some(extent.unchecked(proposal.series, measurement.reexamined).map(run => of_run(run)))
+  } else {
+    result.unchecked is none
   }
 
   var view = SampleView {
@@ -133,6 +159,8 @@ pub fn summary(id: Str, sample: Sample) -> SampleView {
         :proposed(proposal) => {
           view.years = proposal.series.years()
           view.fit = of_ranking(proposal.ranking)
+          view.unchecked =
+            extent.unchecked(proposal.series, scored.measurement.reexamined).map(run => of_run(run))
         }
       }
     }
@@ -146,9 +174,9 @@ pub fn summary(id: Str, sample: Sample) -> SampleView {
   view
 }
 
-pub fn detail(id: Str, sample: Sample) -> SampleView {
+pub fn detail(id: Str, sample: Sample, state: State) -> SampleView {
   claim identical(result, SampleView {
-    ..summary(id, sample),
+    ..summary(id, sample, state),
     widths: result.widths,
     entries: result.entries,
   })
@@ -159,7 +187,7 @@ pub fn detail(id: Str, sample: Sample) -> SampleView {
     result.entries is none
   }
 
-  var view = summary(id, sample)
+  var view = summary(id, sample, state)
   match sample.stage {
     :unmeasured => {}
     :measured(scored) => view.widths = scored.measurement.widths

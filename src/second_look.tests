@@ -1,0 +1,107 @@
+import server/scenarios { Reply, TestClient, kill, start, wait }
+import ./lab {
+  accept_as, anchor, confirm, correct, hire, measure, refusal, register, send_back, signed_in,
+  true_rings, with_server,
+}
+import ./rings { Widths }
+import ./wood
+
+with scenarios
+
+// A sound tree that matches strongly.
+fn tree(seed: Int, first: Int, last: Int) -> Widths {
+  wood.tree(seed, first, last - first + 1, signal: 0.9)
+}
+
+// The scene is given the lead, Ann and Bo, in a lab with an anchor of 1800 to 1999.
+fn with_lab(scene: fn(TestClient, TestClient, TestClient)) {
+  with_server(() => {
+    lead = signed_in("lead")
+    _ = anchor(lead, "A", 1800, tree(1, 1800, 1999))
+    scene(lead, hire(lead, "ann"), hire(lead, "bo"))
+  })
+}
+
+// A proposal's unchecked rings, as in "1-50 91-140".
+fn unchecked(sample: Reply) -> Text {
+  List
+    .filled_by(sample.int_at("unchecked.size"), at => {
+      "{sample.int_at("unchecked.{at}.first_ring")}-{sample.int_at("unchecked.{at}.last_ring")}"
+    })
+    .join(" ")
+}
+
+test "a proposal lists its unchecked rings wherever it's shown, and no other sample does" {
+  with_lab((lead, ann, _) => {
+    b = register(lead, "B")
+    expected = `[{"first_ring":1,"last_ring":80}]`
+    expect measure(ann, b, tree(2, 1750, 1899)).json_at("unchecked") == expected
+    expect ann.get("/samples/{b}").json_at("unchecked") == expected
+    expect ann.get("/samples").json_at("samples.1.unchecked") == expected
+    expect ann.get("/samples?status=proposed").json_at("samples.0.unchecked") == expected
+
+    // It follows the reference at once, and a withdrawn series isn't covered by its own years.
+    older = anchor(lead, "older", 1740, tree(3, 1740, 1879))
+    expect unchecked(ann.get("/samples/{b}")) == ""
+    expect unchecked(lead.post("/samples/{older}/withdraw", "")) == "1-90"
+    expect ann.get("/samples/{b}").json_at("unchecked") == expected
+
+    expect not send_back(lead, b, 1, 80).contains("unchecked")
+    expect not measure(ann, register(lead, "short"), tree(4, 1700, 1729)).contains("unchecked")
+    expect not ann.get("/samples?status=accepted").contains("unchecked")
+  })
+}
+
+test "rings are unchecked beyond each end of the reference and for 30 within, missing or not" {
+  (anchor_last, anchor_gap, first, last, gap, expected): (Int, Int?, Int, Int, Int?, Text) = each(
+    (1899, none, 1780, 1919, none, "1-50 91-140"),
+    (1899, 50, 1780, 1919, none, "1-50 91-140"),
+    (1899, none, 1780, 1919, 9, "1-50 91-140"),
+    (1899, none, 1799, 1899, none, "1-31"),
+    (1859, none, 1780, 1879, none, "1-100"),
+  )
+
+  with_server(() => {
+    lead = signed_in("lead")
+    var known = tree(1, 1800, anchor_last), widths = tree(2, first, last)
+    if anchor_gap is some(ring) { known[ring] = none }
+    if gap is some(ring) { widths[ring] = none }
+    _ = anchor(lead, "A", 1800, known)
+    expect unchecked(measure(hire(lead, "ann"), register(lead, "B"), widths)) == expected
+  })
+}
+
+test "a second look finds a ring that was overlooked in the overhang" {
+  with_lab((lead, ann, bo) => {
+    (b, widths) = (register(lead, "B"), tree(2, 1750, 1899))
+    proposed = measure(ann, b, wood.overlooking(widths, 20))
+    expect proposed.json_at("years") == `{"first":1751,"last":1899}`
+    expect unchecked(proposed) == "1-79"
+
+    expect send_back(lead, b, 1, 79).status() == 200
+    mended = correct(bo, bo.post("/claims", ""), widths[..80])
+    expect mended.json_at("years") == `{"first":1750,"last":1899}` and unchecked(mended) == ""
+  })
+}
+
+test "just the rings that were answered for count, until the sample is measured again" {
+  with_lab((lead, ann, bo) => {
+    (b, widths) = (register(lead, "B"), tree(2, 1750, 1899))
+    _ = measure(ann, b, widths)
+    expect send_back(lead, b, 1, 50).status() == 200
+    expect unchecked(confirm(bo, b)) == "51-80"
+    expect lead.post("/samples/{b}/remeasure", "").status() == 200
+    expect unchecked(measure(ann, b, widths)) == "1-80"
+  })
+}
+
+test "the answer about a break counts as a second look" {
+  with_lab((lead, ann, bo) => {
+    (b, widths) = (register(lead, "B"), tree(2, 1790, 1969))
+    _ = measure(ann, b, wood.overlooking(widths, 38))
+    sent = bo.post("/claims", "")
+    first = sent.int_at("stretch.first_ring")
+    expect 1 < first <= 38 and sent.int_at("stretch.last_ring") >= 39
+    expect unchecked(correct(bo, sent, true_rings(sent, widths))) == "1-{first - 1}"
+  })
+}
