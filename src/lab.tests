@@ -81,3 +81,13 @@ pub fn confirm(technician: TestClient, id: Str) -> Reply {
   sent = technician.post("/samples/{id}/claim", "")
   correct(technician, sent, json.decode<List<Width?>>(sent.json_at("stretch.widths")))
 }
+
+// Has a second technician confirm each run of a proposal's unchecked rings.
+pub fn check_rings(lead: TestClient, technician: TestClient, id: Str) {
+  shown = lead.get("/samples/{id}")
+  for at in 0..shown.int_at("unchecked.size") {
+    run = "unchecked.{at}"
+    sent = send_back(lead, id, shown.int_at("{run}.first_ring"), shown.int_at("{run}.last_ring"))
+    expect sent.status() == 200 and confirm(technician, id).status() == 200
+  }
+}

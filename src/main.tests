@@ -4,8 +4,8 @@ import server/access_test { Customer }
 import server/request_search
 import server/scenarios { TestClient, wait }
 import ./lab {
-  accept_as, anchor, confirm, correct, hire, lead_with_reference, measure, register, send_back,
-  signed_in, true_rings, widths_body, with_server,
+  accept_as, anchor, check_rings, confirm, correct, hire, lead_with_reference, measure, register,
+  send_back, signed_in, true_rings, widths_body, with_server,
 }
 import ./rings { Years }
 import ./wood
@@ -20,6 +20,7 @@ test "whatever fails, acknowledged work is kept, a retry is done once, and resco
     ann = hire(lead, "ann")
     (bridge, oak) = (register(lead, "bridge"), register(lead, "oak"))
     _ = measure(ann, bridge, wood.tree(1, 1600, 200))
+    check_rings(lead, lead, bridge)
     expect ann.post("/claims", "").text_at("id") == oak
     (keyed_ann, keyed_lead) = (with_key(ann), with_key(lead))
     body = widths_body(wood.tree(2, 1600, 100))

@@ -3,7 +3,7 @@
 // is "oak" and a zero-width space.
 import json
 import server/scenarios { TestClient }
-import ./lab { accept_as, signed_in }
+import ./lab { accept_as, check_rings, signed_in }
 import ./main
 
 with scenarios
@@ -41,6 +41,7 @@ test "an old series leaves only when it's named, and supports new ones until the
 test "an old series that's accepted again needs support like any other" {
   with_old_lab((lead, anchor, oak, _) => {
     expect also_withdrawn(lead, oak) == "[]"
+    check_rings(lead, lead, oak)
     expect accept_as(lead, oak, 1820, 1939).status() == 200
     expect also_withdrawn(lead, anchor) == json.encode([oak])
   })

@@ -2,8 +2,8 @@ import json
 import tasks
 import server/scenarios { TestClient, becomes_true, wait }
 import ./lab {
-  accept_as, anchor, hire, lead_with_reference, measure, register, signed_in, widths_body,
-  with_server,
+  accept_as, anchor, check_rings, hire, lead_with_reference, measure, register, signed_in,
+  widths_body, with_server,
 }
 import ./measurement { Measurement }
 import ./rings { Series }
@@ -25,6 +25,7 @@ test "undated samples are dated when the reference reaches them, and not once it
     _ = measure(ann, bridge, wood.tree(3, 1500, 300))
     expect status_of(lead, sound) == "undated" and status_of(lead, broken) == "undated"
 
+    check_rings(lead, lead, bridge)
     expect accept_as(lead, bridge, 1500, 1799).status() == 200
     wait(5s)
     expect lead.get("/samples/{sound}").int_at("years.first") == 1520

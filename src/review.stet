@@ -54,15 +54,20 @@ fn accept(lead: Staff<Text>, request: Request, id: Str, agreed: Agreed) -> Respo
       scoring.confirm(prepared, measurement),
       state.reference_version,
     )
-    sample.stage = :accepted(Acceptance {
+    acceptance = Acceptance {
       series: proposal.series,
       measured_by: measurement.by,
       accepted_by: tx.user_id,
       reference_version: state.reference_version,
       needs_support: true,
       reexamined: measurement.reexamined,
-    })
+    }
 
+    if not acceptance.unchecked(state.extent()).is_empty() {
+      fail error.conflict("some of its rings need a second look first", code: "unchecked_rings")
+    }
+
+    sample.stage = :accepted(acceptance)
     state.samples.put(id, sample)
     http.json_of(200, views.detail(id, sample, state))
   })

@@ -1,8 +1,8 @@
 import tasks
 import server/scenarios { wait }
 import ./lab {
-  accept_as, anchor, correct, hire, lead_with_reference, measure, refusal, register, signed_in,
-  true_rings, with_server,
+  accept_as, anchor, check_rings, correct, hire, lead_with_reference, measure, refusal, register,
+  signed_in, true_rings, with_server,
 }
 import ./wood
 
@@ -19,6 +19,7 @@ test "the lead accepts the dates that were proposed, and the reference grows" {
     expect accept_as(ann, oak, 1600, 1799).status() == 403
     expect refusal(accept_as(lead, oak, 1601, 1799)) == "409 proposal_changed"
 
+    check_rings(lead, lead, oak)
     accepted = accept_as(lead, oak, 1600, 1799)
     expect accepted.int_at("entries.size") == 200
     for at in 0..200 { expect accepted.int_at("entries.{at}.year") == 1600 + at }
@@ -171,6 +172,7 @@ test "two proposals that can't both stand aren't both accepted, even at the same
     ids = [register(lead, "oak"), register(lead, "elm")]
     _ = measure(ann, ids[0], wood.tree(1, 1500, 270))
     _ = measure(ann, ids[1], wood.overlooking(wood.tree(2, 1499, 271), 100))
+    for id in ids { check_rings(lead, lead, id) }
     replies =
       simulate(only: [], () => tasks.map_index(2, at => accept_as(lead, ids[at], 1500, 1769)))
     expect replies.map(reply => reply.status()).sorted() == [200, 409]

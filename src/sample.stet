@@ -1,7 +1,8 @@
 // A piece of wood, and how far the lab has got with it.
 import unicode
 import ./measurement { Measurement, Scored }
-import ./rings { Series, Year, Years }
+import ./overhang { Extent }
+import ./rings { Series, Stretch, Year, Years }
 
 pub type Label = Text where 1 <= it.char_count() <= 80 and not it.is_blank()
 
@@ -43,10 +44,16 @@ pub data Acceptance {
   reexamined: List<Bool>? = none,
 } where reexamined is not some(marks) or marks.size == series.widths.size
 
+fn Acceptance.marks(self) -> List<Bool> { @reexamined else List.filled(@series.widths.size, false) }
+
 // What's left of it once it's withdrawn.
 pub fn Acceptance.measurement(self) -> Measurement {
-  reexamined = @reexamined else return Measurement(@measured_by, @series.widths)
-  Measurement { by: @measured_by, widths: @series.widths, reexamined }
+  Measurement { by: @measured_by, widths: @series.widths, reexamined: @marks() }
+}
+
+// `earlier` has the years of the series that were accepted before it.
+pub fn Acceptance.unchecked(self, earlier: Extent) -> List<Stretch> {
+  earlier.unchecked(@series, @marks())
 }
 
 // A stage as clients see it, and filter by it.

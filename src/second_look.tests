@@ -71,6 +71,41 @@ test "rings are unchecked beyond each end of the reference and for 30 within, mi
   })
 }
 
+test "an overhang is accepted only after its second look, and other refusals come first" {
+  with_lab((lead, ann, bo) => {
+    b = register(lead, "B")
+    expect unchecked(measure(ann, b, tree(2, 1750, 1899))) == "1-80"
+    expect refusal(accept_as(lead, b, 1750, 1899)) == "409 unchecked_rings"
+    expect refusal(accept_as(lead, b, 1751, 1900)) == "409 proposal_changed"
+
+    sent = send_back(lead, b, 1, 80)
+    expect sent.int_at("stretch.widths.size") == 80 and sent.contains("requested_by")
+    expect refusal(ann.post("/samples/{b}/claim", "")) == "409 not_open"
+    checked = confirm(bo, b)
+    expect checked.json_at("years") == `{"first":1750,"last":1899}` and unchecked(checked) == ""
+    expect accept_as(lead, b, 1750, 1899).status() == 200
+  })
+}
+
+test "a sample within the reference's years is accepted at once" {
+  with_lab((lead, ann, _) => {
+    b = register(lead, "B")
+    expect measure(ann, b, tree(2, 1800, 1939)).json_at("unchecked") == "[]"
+    expect accept_as(lead, b, 1800, 1939).status() == 200
+  })
+}
+
+test "a lead who entered an anchor can't be its second technician once it's withdrawn" {
+  with_lab((lead, _, bo) => {
+    b = anchor(lead, "B", 1750, tree(2, 1750, 1899))
+    expect lead.post("/samples/{b}/withdraw", "").status() == 200
+    expect refusal(accept_as(lead, b, 1750, 1899)) == "409 unchecked_rings"
+    expect send_back(lead, b, 1, 80).status() == 200
+    expect refusal(lead.post("/samples/{b}/claim", "")) == "409 not_open"
+    expect unchecked(confirm(bo, b)) == ""
+  })
+}
+
 test "a second look finds a ring that was overlooked in the overhang" {
   with_lab((lead, ann, bo) => {
     (b, widths) = (register(lead, "B"), tree(2, 1750, 1899))
@@ -90,6 +125,7 @@ test "just the rings that were answered for count, until the sample is measured 
     _ = measure(ann, b, widths)
     expect send_back(lead, b, 1, 50).status() == 200
     expect unchecked(confirm(bo, b)) == "51-80"
+    expect refusal(accept_as(lead, b, 1750, 1899)) == "409 unchecked_rings"
     expect lead.post("/samples/{b}/remeasure", "").status() == 200
     expect unchecked(measure(ann, b, widths)) == "1-80"
   })

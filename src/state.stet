@@ -317,6 +317,17 @@ pub State is saved_state.Stored {
 
     tx.guard_rule("a copy of an accepted series never enters the reference", no_new_copy)
 
+    // A row that's new is an anchor, and one that was accepted already stays.
+    all_checked = samples.all_changes(before.samples, (_, earlier, later) => {
+      some(:accepted(acceptance)) = later?.stage else return true
+      earlier is none
+        or accepted_series(earlier) is not none
+        or acceptance.unchecked(before.extent()).is_empty()
+    })
+
+    kept_all_checked = tx.keeps_rule("only an anchor is accepted with unchecked rings", all_checked)
+    proved require kept_all_checked
+
     // Four of the rules that use `guard_rule` are proved here, from `is_valid`.
     if not tx.skips_proof {
       proved require if before.is_valid() { after.is_valid() }

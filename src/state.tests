@@ -340,8 +340,9 @@ test "an acceptance records its place, and keeps it" {
 test "an accepted series is an anchor, or rests on earlier ones" {
   unsupported = "an accepted series is an anchor, or rests on earlier ones"
   widths = wood.tree(1, 1800, 100)
-  proposed = measured("bo", widths, wood.forest(1750, 200))
-  joining = accepted(1800, widths, needs_support: true)
+  checked = marking(Measurement("bo", widths), 0, 100)
+  proposed = scored(checked, wood.forest(1750, 200))
+  joining = accepted(1800, widths, needs_support: true, reexamined: checked.reexamined)
   expect objection(lead_role, proposed, joining, [anchor(1860)]) is none
   expect objection(lead_role, proposed, joining, [anchor(1861)]) == unsupported
 
@@ -361,4 +362,16 @@ test "a copy of an accepted series never enters the reference, but one that's th
   expect objection(lead_role, earlier, later, [original])
     == "a copy of an accepted series never enters the reference"
   expect objection(lead_role, later, Sample { ..later, label: "elm" }, [original]) is none
+}
+
+test "only an anchor is accepted with unchecked rings, but a series that's there stays" {
+  widths = wood.tree(1, 1800, 100)
+  (start, end, is_checked) = each((0, 40, true), (1, 40, false), (0, 39, false))
+  measurement = marking(Measurement("bo", widths), start, end)
+  joining = accepted(1800, widths, needs_support: true, reexamined: measurement.reexamined)
+  expect objection(lead_role, scored(measurement, wood.forest(1750, 200)), joining, [anchor(1810)])
+    == if is_checked { none } else { some("only an anchor is accepted with unchecked rings") }
+
+  expect objection(lead_role, joining, Sample { ..joining, label: "elm" }, [anchor(1810)]) is none
+  expect objection(lead_role, none, accepted(1800, widths, measured_by: "ann")) is none
 }

@@ -1,7 +1,7 @@
 import json
 import tasks
 import server/scenarios { TestClient, kill, start, wait }
-import ./lab { accept_as, anchor, hire, measure, register, signed_in, with_server }
+import ./lab { accept_as, anchor, check_rings, hire, measure, register, signed_in, with_server }
 import ./rings { Widths }
 import ./wood
 
@@ -13,20 +13,22 @@ fn tree(seed: Int, first: Int, last: Int) -> Widths {
 }
 
 // Takes a new sample through to its acceptance, and returns its id.
-fn date(lead: TestClient, label: Str, first_year: Int, widths: Widths) -> Text {
+fn date(lead: TestClient, bo: TestClient, label: Str, first_year: Int, widths: Widths) -> Text {
   id = register(lead, label)
   _ = measure(lead, id, widths)
+  check_rings(lead, bo, id)
   expect accept_as(lead, id, first_year, first_year + widths.size - 1).status() == 200
   id
 }
 
 // Enters an anchor ten years too early, and three series that are each dated from the one before.
 fn mistaken_chain(lead: TestClient) -> [Text; 4] {
+  bo = hire(lead, "bo")
   [
     anchor(lead, "A", 1790, tree(1, 1800, 1999)),
-    date(lead, "B", 1820, tree(2, 1830, 1969)),
-    date(lead, "C", 1690, tree(3, 1700, 1879)),
-    date(lead, "D", 1610, tree(4, 1620, 1759)),
+    date(lead, bo, "B", 1820, tree(2, 1830, 1969)),
+    date(lead, bo, "C", 1690, tree(3, 1700, 1879)),
+    date(lead, bo, "D", 1610, tree(4, 1620, 1759)),
   ]
 }
 
@@ -89,15 +91,16 @@ test "a series stays if 40 of its measured rings are in the years of earlier one
     each((["T", "S"], false, ["T"]), (["T", "S"], true, ["T", "S"]), (["S", "T"], false, []))
   with_server(() => {
     lead = signed_in("lead")
+    bo = hire(lead, "bo")
     x = anchor(lead, "X", 1700, tree(1, 1700, 1899))
     _ = anchor(lead, "Y", 1860, tree(2, 1860, 1999))
     var s = tree(4, 1760, 1899)
     if s_has_gap { s[1870 - 1760] = none }
     for label in order {
       _ = if label == "T" {
-        date(lead, "T", 1759, tree(3, 1759, 1898))
+        date(lead, bo, "T", 1759, tree(3, 1759, 1898))
       } else {
-        date(lead, "S", 1760, s)
+        date(lead, bo, "S", 1760, s)
       }
     }
 
@@ -131,7 +134,7 @@ test "a series that rests on two anchors leaves with the second, even if both go
   with_server(() => {
     lead = signed_in("lead")
     anchors = [1, 2].map(seed => anchor(lead, "anchor {seed}", 1800, tree(seed, 1800, 1899)))
-    oak = date(lead, "oak", 1810, tree(3, 1810, 1889))
+    oak = date(lead, hire(lead, "bo"), "oak", 1810, tree(3, 1810, 1889))
     replies = simulate(only: [], () => {
       tasks.map_index(2, at => lead.post("/samples/{anchors[at]}/withdraw", ""))
     })

@@ -2,7 +2,7 @@
 // them apart again. After each step, both have to have the same series.
 import json
 import server/scenarios { TestClient, kill, start, wait }
-import ./lab { accept_as, anchor, measure, register, signed_in, with_server }
+import ./lab { accept_as, anchor, check_rings, hire, measure, register, signed_in, with_server }
 import ./rings { Year }
 import ./wood
 
@@ -18,8 +18,8 @@ type Steps = List<Step> where it.size <= 30
 // `years` are those in which it has a measured ring.
 data Tree { id: Text, years: List<Int>, is_anchor: Bool }
 
-// `accepted` is in the order of acceptance.
-data Model { accepted: List<Tree> = [], outside: List<Tree> = [] }
+// `bo` takes the second looks, and `accepted` is in the order of acceptance.
+data Model { bo: TestClient, accepted: List<Tree> = [], outside: List<Tree> = [] }
 
 fn Model.add(edit self, lead: TestClient, shape: Shape, is_anchor: Bool) {
   first = Year(1700 + Int(shape.start) % 8 * 20 + if shape.is_late { 1 } else { 0 })
@@ -42,6 +42,7 @@ fn Model.add(edit self, lead: TestClient, shape: Shape, is_anchor: Bool) {
 // Accepts the tree if the server gives it its true years.
 fn Model.offer(edit self, lead: TestClient, at: Int) {
   Tree { id, years, .. } = copy @outside[at]
+  if lead.get("/samples/{id}").text_at("status") == "proposed" { check_rings(lead, @bo, id) }
   if accept_as(lead, id, years[0], years[years.size - 1]).status() == 200 {
     @accepted.push(Tree { ..@outside.remove(at), is_anchor: false })
   }
@@ -98,7 +99,7 @@ test "the reference has just the series that rest on earlier ones" (steps: Steps
   set_time_limit(120s)
   with_server(() => {
     lead = signed_in("lead")
-    var model = Model {}
+    var model = Model { bo: hire(lead, "bo") }
 
     // Even a short list of steps has a chain to act on, and ends with series being withdrawn.
     opening: List<Step> = [:anchor(plain(4)), :sample(plain(2)), :sample(plain(0))]
