@@ -1,5 +1,6 @@
 // The routes that register samples and show them, and the years that they cover.
 import error
+import format
 import json { Json }
 import server/http { Created, Reply, Request, Response, SignedIn, Staff }
 import server/verbs { Verbs }
@@ -8,7 +9,7 @@ import ./overhang { Extent }
 import ./rings { Series, Widths, Year, Years }
 import ./sample { Acceptance, NewLabel, Sample, Status }
 import ./state { database, whole_reference }
-import ./views { SampleView }
+import ./views { RunView, SampleView }
 
 pub fn add_routes(edit router: http.Router<Text>) {
   router.write("POST /samples", register)
@@ -100,11 +101,14 @@ fn remove(lead: Staff<Text>, request: Request, id: Str) -> Response {
   })
 }
 
-data ReferenceView is Json { series: Int, coverage: List<Span> }
+data UncheckedView { sample: Text, rings: format.Flat<RunView> }
+data ReferenceView is Json { series: Int, coverage: List<Span>, unchecked: List<UncheckedView> }
 
 fn show_reference(_: SignedIn<Text>, request: Request) -> ReferenceView {
   database.read(request, state => ReferenceView {
     series: state.samples.count_by(it => it.status, Status.accepted.name),
     coverage: state.coverage().spans(),
+    unchecked: state.unchecked()
+      .map(((sample, run)) => UncheckedView { sample, rings: format.Flat(views.of_run(run)) }),
   })
 }

@@ -91,3 +91,21 @@ pub fn check_rings(lead: TestClient, technician: TestClient, id: Str) {
     expect sent.status() == 200 and confirm(technician, id).status() == 200
   }
 }
+
+// A proposal's unchecked rings, as in "1-50 91-140".
+pub fn unchecked(sample: Reply) -> Text {
+  List.filled_by(sample.int_at("unchecked.size"), at => run_at(sample, at)).join(" ")
+}
+
+// The reference's, each after its sample's label, as in "B 1-80".
+pub fn unchecked_in_reference(client: TestClient) -> List<Text> {
+  reference = client.get("/reference")
+  List.filled_by(reference.int_at("unchecked.size"), at => {
+    sample = client.get("/samples/{reference.text_at("unchecked.{at}.sample")}")
+    "{sample.text_at("label")} {run_at(reference, at)}"
+  })
+}
+
+fn run_at(reply: Reply, at: Int) -> Text {
+  "{reply.int_at("unchecked.{at}.first_ring")}-{reply.int_at("unchecked.{at}.last_ring")}"
+}

@@ -1,7 +1,8 @@
+import tasks
 import server/scenarios { Reply, TestClient, kill, start, wait }
 import ./lab {
-  accept_as, anchor, confirm, correct, hire, measure, refusal, register, send_back, signed_in,
-  true_rings, with_server,
+  accept_as, anchor, check_rings, confirm, correct, hire, measure, refusal, register, send_back,
+  signed_in, true_rings, unchecked, unchecked_in_reference, with_server,
 }
 import ./rings { Widths }
 import ./wood
@@ -20,15 +21,6 @@ fn with_lab(scene: fn(TestClient, TestClient, TestClient)) {
     _ = anchor(lead, "A", 1800, tree(1, 1800, 1999))
     scene(lead, hire(lead, "ann"), hire(lead, "bo"))
   })
-}
-
-// A proposal's unchecked rings, as in "1-50 91-140".
-fn unchecked(sample: Reply) -> Text {
-  List
-    .filled_by(sample.int_at("unchecked.size"), at => {
-      "{sample.int_at("unchecked.{at}.first_ring")}-{sample.int_at("unchecked.{at}.last_ring")}"
-    })
-    .join(" ")
 }
 
 test "a proposal lists its unchecked rings wherever it's shown, and no other sample does" {
@@ -139,5 +131,72 @@ test "the answer about a break counts as a second look" {
     first = sent.int_at("stretch.first_ring")
     expect 1 < first <= 38 and sent.int_at("stretch.last_ring") >= 39
     expect unchecked(correct(bo, sent, true_rings(sent, widths))) == "1-{first - 1}"
+  })
+}
+
+// Accepts B at 1750 to 1899 after its second look, and leaves C proposed within its years.
+fn extend(lead: TestClient, ann: TestClient, bo: TestClient) -> (Text, Text) {
+  (b, c) = (register(lead, "B"), register(lead, "C"))
+  _ = measure(ann, b, tree(2, 1750, 1899))
+  expect unchecked(measure(ann, c, tree(3, 1760, 1909))) == "1-70"
+  check_rings(lead, bo, b)
+  expect accept_as(lead, b, 1750, 1899).status() == 200
+  expect unchecked(lead.get("/samples/{c}")) == ""
+  (b, c)
+}
+
+test "the reference lists the rings that a withdrawal leaves with nothing behind them" {
+  with_lab((lead, ann, bo) => {
+    (b, c) = extend(lead, ann, bo)
+    expect accept_as(lead, c, 1760, 1909).status() == 200
+    expect ann.get("/reference").json_at("unchecked") == "[]"
+
+    withdrawn = lead.post("/samples/{b}/withdraw", "")
+    expect withdrawn.json_at("also_withdrawn") == "[]" and unchecked(withdrawn) == ""
+    expect ann.get("/reference").json_at("unchecked")
+      == "[\{\"sample\":\"{c}\",\"first_ring\":1,\"last_ring\":70}]"
+
+    kill()
+    start([])
+    expect unchecked(lead.get("/samples/{b}")) == ""
+    expect accept_as(lead, b, 1750, 1899).status() == 200
+    expect unchecked_in_reference(ann) == ["C 1-70"]  // B now comes after it.
+
+    // That's cleared by withdrawing C, and accepting it again.
+    expect lead.post("/samples/{c}/withdraw", "").status() == 200
+    expect accept_as(lead, c, 1760, 1909).status() == 200
+    expect unchecked_in_reference(ann) == []
+  })
+}
+
+test "the reference lists unchecked rings in the order of acceptance, and then from the pith" {
+  with_lab((lead, ann, _) => {
+    long = anchor(lead, "long", 1700, tree(2, 1700, 2020))
+    (later, earlier) = (register(lead, "later"), register(lead, "earlier"))
+    _ = measure(ann, later, tree(3, 1750, 1899))
+    _ = measure(ann, earlier, tree(4, 1790, 2009))
+    expect accept_as(lead, earlier, 1790, 2009).status() == 200
+    expect accept_as(lead, later, 1750, 1899).status() == 200
+    expect lead.post("/samples/{long}/withdraw", "").status() == 200
+    expect unchecked_in_reference(ann) == ["earlier 1-40", "earlier 181-220", "later 1-70"]
+  })
+}
+
+test "a sample that's accepted while its cover is withdrawn is either listed or refused" {
+  with_lab((lead, ann, bo) => {
+    (b, c) = extend(lead, ann, bo)
+    statuses = simulate(only: [], () => tasks.map_index(2, at => {
+      if at == 0 { return accept_as(lead, c, 1760, 1909).status() }
+      lead.post("/samples/{b}/withdraw", "").status()
+    }))
+
+    expect statuses[1] == 200
+    if statuses[0] == 200 {
+      // It would also be listed if it had got in afterward, which the rules in state.stet refuse.
+      expect unchecked_in_reference(lead) == ["C 1-70"]
+    } else {
+      expect statuses[0] == 409 and lead.get("/reference").int_at("series") == 1
+      expect unchecked(lead.get("/samples/{c}")) == "1-70"
+    }
   })
 }

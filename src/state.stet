@@ -11,7 +11,7 @@ import ./custody
 import ./measurement { Scored }
 import ./overhang { Extent }
 import ./reference { Reference, Source }
-import ./rings { Series, Widths }
+import ./rings { Series, Stretch, Widths }
 import ./sample { Acceptance, Sample, Status, has_invisible_char }
 import ./support
 
@@ -84,6 +84,22 @@ pub fn State.extent(self) -> Extent {
 spec fn State.spans(self, id: Text, year: Int) -> Bool {
   accepted_series(@samples.row(id)) is some(series)
     and 0 <= year - series.first_year < series.widths.size
+}
+
+// The runs of accepted rings that have neither earlier series nor a second look behind them, each
+// after its sample's id, in the order of acceptance.
+pub fn State.unchecked(self) -> List<(Text, Stretch)> {
+  var earlier = Extent(), found = List<(Text, Stretch)>()
+  for row in @samples.all_by(it => it.accepted_order) {
+    :accepted(acceptance) = row.value().stage else panic("the index has only accepted samples")
+    if acceptance.needs_support {
+      for run in acceptance.unchecked(earlier) { found.push((row.key(), run)) }
+    }
+
+    earlier.add(acceptance.series.years())
+  }
+
+  found
 }
 
 // What a sample is scored against. package.stet lets no other module make a Reference.

@@ -1,8 +1,12 @@
 // Builds generated references on both the server and a plain list, written from NOTES.md, and takes
-// them apart again. After each step, both have to have the same series.
+// them apart again. After each step, both have to have the same series, and the same unchecked
+// rings.
 import json
 import server/scenarios { TestClient, kill, start, wait }
-import ./lab { accept_as, anchor, check_rings, hire, measure, register, signed_in, with_server }
+import ./lab {
+  accept_as, anchor, check_rings, hire, measure, refusal, register, signed_in, unchecked,
+  unchecked_in_reference, with_server,
+}
 import ./rings { Year }
 import ./wood
 
@@ -16,7 +20,13 @@ type Step = anchor(Shape) | sample(Shape) | withdraw(u8) | accept_again(u8) | cr
 type Steps = List<Step> where it.size <= 30
 
 // `years` are those in which it has a measured ring.
-data Tree { id: Text, years: List<Int>, is_anchor: Bool }
+data Tree {
+  id: Text,
+  number: Int,
+  years: List<Int>,
+  is_anchor: Bool,
+  reexamined_years: List<Int> = [],
+}
 
 // `bo` takes the second looks, and `accepted` is in the order of acceptance.
 data Model { bo: TestClient, accepted: List<Tree> = [], outside: List<Tree> = [] }
@@ -30,26 +40,64 @@ fn Model.add(edit self, lead: TestClient, shape: Shape, is_anchor: Bool) {
   years = List.filled_by(rings, at => first + at).filter(year => widths[year - first] is not none)
 
   if is_anchor {
-    @accepted.push(Tree { id: anchor(lead, "{number}", first, widths), years, is_anchor })
+    @accepted.push(Tree { id: anchor(lead, "{number}", first, widths), number, years, is_anchor })
   } else {
     id = register(lead, "{number}")
     _ = measure(lead, id, widths)
-    @outside.push(Tree { id, years, is_anchor })
+    @outside.push(Tree { id, number, years, is_anchor })
     @offer(lead, @outside.size - 1)
   }
 }
 
-// Accepts the tree if the server gives it its true years.
+// Accepts the tree if the server gives it its true years, once its unchecked rings have been seen
+// to.
 fn Model.offer(edit self, lead: TestClient, at: Int) {
-  Tree { id, years, .. } = copy @outside[at]
-  if lead.get("/samples/{id}").text_at("status") == "proposed" { check_rings(lead, @bo, id) }
-  if accept_as(lead, id, years[0], years[years.size - 1]).status() == 200 {
+  tree = copy @outside[at]
+  (id, first, last) = (tree.id, tree.first(), tree.last())
+  shown = lead.get("/samples/{id}")
+  if shown.text_at("status") == "proposed" and shown.int_at("years.first") == first {
+    expect unchecked(shown) == tree.unchecked_runs(@accepted).join(" ")
+    if unchecked(shown) != "" {
+      expect refusal(accept_as(lead, id, first, last)) == "409 unchecked_rings"
+    }
+
+    check_rings(lead, @bo, id)
+    @outside[at].reexamined_years += tree.unchecked_years(@accepted)
+  }
+
+  if accept_as(lead, id, first, last).status() == 200 {
     @accepted.push(Tree { ..@outside.remove(at), is_anchor: false })
   }
 }
 
 fn Tree.rests_on(self, others: [Tree]) -> Bool {
   @is_anchor or @years.count(year => others.any(other => other.years.has(year))) >= 40
+}
+
+fn Tree.first(self) -> Int { @years[0] }
+fn Tree.last(self) -> Int { @years[@years.size - 1] }
+
+fn Tree.unchecked_years(self, others: [Tree]) -> List<Int> {
+  own = List.filled_by(@last() - @first() + 1, at => @first() + at)
+  new = own.filter(year => not others.any(other => other.first() <= year <= other.last()))
+  own.filter(year => new.any(it => (it - year).abs() <= 30) and not @reexamined_years.has(year))
+}
+
+fn Tree.unchecked_runs(self, others: [Tree]) -> List<Text> {
+  rings = @unchecked_years(others).map(year => year - @first() + 1)
+  (firsts, lasts) =
+    (rings.filter(ring => not rings.has(ring - 1)), rings.filter(ring => not rings.has(ring + 1)))
+  List.filled_by(firsts.size, at => "{firsts[at]}-{lasts[at]}")
+}
+
+fn Model.unchecked(self) -> List<Text> {
+  var listed = List<Text>()
+  for at, tree in @accepted {
+    if tree.is_anchor { continue }
+    listed += tree.unchecked_runs(@accepted[..at]).map(run => "{tree.number} {run}")
+  }
+
+  listed
 }
 
 fn Model.withdraw(edit self, lead: TestClient, at: Int) {
@@ -109,6 +157,7 @@ test "the reference has just the series that rest on earlier ones" (steps: Steps
     for step in steps + order.map(choice => Step.withdraw(choice)) {
       model.take_step(lead, step)
       expect accepted_ids(lead) == model.accepted.map(it => it.id).sorted()
+      expect unchecked_in_reference(lead) == model.unchecked()
 
       // No series vouches for itself, even by way of others.
       for at, tree in model.accepted { expect tree.rests_on(model.accepted[..at]) }

@@ -1,0 +1,2 @@
+
+1972703031 10279 15 2 4877
