@@ -1,10 +1,11 @@
+import json
 import tasks
-import server/scenarios { Reply, TestClient, kill, start, wait }
+import server/scenarios { TestClient, kill, start }
 import ./lab {
   accept_as, anchor, check_rings, confirm, correct, hire, measure, refusal, register, send_back,
   signed_in, true_rings, unchecked, unchecked_in_reference, with_server,
 }
-import ./rings { Widths }
+import ./rings { Width, Widths }
 import ./wood
 
 with scenarios
@@ -111,6 +112,28 @@ test "a second look finds a ring that was overlooked in the overhang" {
   })
 }
 
+test "wherever a ring is overlooked in or beside the overhang, the wrong years aren't accepted" {
+  set_time_limit(120s)
+  with_lab((lead, ann, bo) => {
+    widths = tree(2, 1750, 1899)
+    for at in 1..79 {
+      id = register(lead, "{at}")
+      var shown = measure(ann, id, wood.overlooking(widths, at))
+      if shown.text_at("status") == "reexamine" {
+        shown = correct(bo, bo.post("/claims", ""), true_rings(shown, widths))
+      } else {
+        (first, last) = (shown.int_at("years.first"), shown.int_at("years.last"))
+        expect refusal(accept_as(lead, id, first, last)) == "409 unchecked_rings"
+        end = shown.int_at("unchecked.0.last_ring")
+        expect send_back(lead, id, 1, end).status() == 200
+        shown = correct(bo, bo.post("/claims", ""), widths[..end + 1])
+      }
+
+      expect shown.json_at("years") == `{"first":1750,"last":1899}`
+    }
+  })
+}
+
 test "just the rings that were answered for count, until the sample is measured again" {
   with_lab((lead, ann, bo) => {
     (b, widths) = (register(lead, "B"), tree(2, 1750, 1899))
@@ -197,6 +220,41 @@ test "a sample that's accepted while its cover is withdrawn is either listed or 
     } else {
       expect statuses[0] == 409 and lead.get("/reference").int_at("series") == 1
       expect unchecked(lead.get("/samples/{c}")) == "1-70"
+    }
+  })
+}
+
+test "whatever fails, an overhang is accepted only with its second look, which isn't lost" {
+  set_time_limit(5m)
+  with_lab((lead, ann, bo) => {
+    (b, first) = (register(lead, "B"), tree(2, 1790, 1859))
+    _ = measure(ann, b, first)
+    second = wood.remeasured(first, 1)[..40]
+    answer = json.object().put("first_ring", 1).put("last_ring", 40).put("widths", second).finish()
+
+    (sent, answered, accepted) = simulate(() => {
+      sending = send_back(lead, b, 1, 40)
+      _ = bo.post("/samples/{b}/claim", "")
+      (sending, bo.post("/samples/{b}/correction", answer), accept_as(lead, b, 1790, 1859))
+    })
+
+    shown = lead.get("/samples/{b}")
+    if shown.text_at("status") == "accepted" {
+      expect List.filled_by(70, at => some(Width(shown.int_at("entries.{at}.width"))))
+        == second + first[40..]
+      expect unchecked_in_reference(lead) == []
+      return
+    }
+
+    expect accepted.end is not :status(200)
+    if shown.json_at("widths") == json.encode(second + first[40..]) {
+      expect unchecked(shown) == ""
+      return
+    }
+
+    expect answered.end is not :status(200) and shown.json_at("widths") == json.encode(first)
+    if shown.text_at("status") != "reexamine" {
+      expect sent.end is not :status(200) and unchecked(shown) == "1-40"
     }
   })
 }

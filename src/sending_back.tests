@@ -1,11 +1,11 @@
 import json
 import tasks
-import server/scenarios { Reply, TestClient, kill, start, wait }
+import server/scenarios { kill, start, wait }
 import ./lab {
   accept_as, anchor, confirm, correct, hire, lead_with_reference, measure, refusal, register,
   send_back, signed_in, with_server,
 }
-import ./rings { Widths, Years }
+import ./rings { Years }
 import ./wood
 
 with scenarios

@@ -11,9 +11,18 @@ data Session is Json { token: Text }
 data Anchor is Json { label: Text, first_year: Int, widths: List<Int> }
 data Reported is Json { widths: List<Int> }
 data Correction is Json { first_ring: Int, last_ring: Int, widths: List<Int> }
-data Stretch { first_ring: Int, last_ring: Int }
+data Stretch is Json { first_ring: Int, last_ring: Int }
 data Entry { year: Int, width: Int }
-data Sample is Json { id: Text, status: Text, stretch: Stretch?, entries: List<Entry> = [] }
+
+data Sample is Json {
+  id: Text,
+  status: Text,
+  stretch: Stretch?,
+  unchecked: List<Stretch> = [],
+  entries: List<Entry> = [],
+}
+
+data Reference is Json { unchecked: List<Stretch> }
 data Withdrawal is Json { also_withdrawn: List<Text> }
 data Report is Json { verdict: Text }
 
@@ -126,6 +135,31 @@ fn main() {
   check(sent_again.status() == some(409), "a copy is refused")
   withdrawal = lead.post_json<Withdrawal>("/samples/{anchor}/withdraw", "\{}")
   check(withdrawal.also_withdrawn == [id], "the sample leaves with its anchor")
+
+  // With an anchor for only its outer half, it needs a second look, which can be of all its rings.
+  half =
+    json.encode(Anchor { label: "half", first_year: -6_500, widths: tree(97, -6_500, max_rings) })
+  _ = lead.post_json<Sample>("/anchors", half)
+  await_status(lead, id, "proposed")
+  check(
+    lead.get_json<Sample>("/samples/{id}").unchecked
+      == [Stretch { first_ring: 1, last_ring: 2_530 }],
+    "its overhang is unchecked",
+  )
+  agreed = `{"first_year":-9000,"last_year":-4001}`
+  early = lead.send("/samples/{id}/accept", web.Request { method: "POST", body: :json(agreed) })
+  check(early.status() == some(409), "it's refused without a second look")
+
+  _ = lead.post_json<Sample>("/samples/{id}/reexamine", json.encode(Stretch {
+    first_ring: 1,
+    last_ring: max_rings,
+  }))
+
+  _ = lead.post_json<Sample>("/samples/{id}/claim", "\{}")
+  answer = Correction { first_ring: 1, last_ring: max_rings, widths }
+  _ = lead.post_json<Sample>("/samples/{id}/correction", json.encode(answer))
+  _ = lead.post_json<Sample>("/samples/{id}/accept", agreed)
+  check(ann.get_json<Reference>("/reference").unchecked.is_empty(), "the reference is checked")
 
   check(exec.stop(server, :term, 30s) is :exited(0), "the server stops cleanly")
 }
