@@ -106,13 +106,8 @@ pub fn summary(id: Str, sample: Sample, state: State) -> SampleView {
 }
 
 // Finding the reference's years reads every accepted series. So that's left until a proposal needs
-// them, and they're kept in `extent` for the rest of the list.
-pub fn summary_in_list(id: Str, sample: Sample, state: State, edit extent: Extent?) -> SampleView {
-  if extent is none and sample.status() is :proposed { extent = state.extent() }
-  of_sample(id, sample, extent else Extent())
-}
-
-fn of_sample(id: Str, sample: Sample, extent: Extent) -> SampleView {
+// them, and they're kept in `known` for the rest of the list.
+pub fn summary_in_list(id: Str, sample: Sample, state: State, edit known: Extent?) -> SampleView {
   // Only a proposed or accepted sample shows years, and they're its series'.
   claim match sample.dated_series() {
     some(series) => result.years is some(years)
@@ -130,10 +125,12 @@ fn of_sample(id: Str, sample: Sample, extent: Extent) -> SampleView {
   }
 
   claim if sample.stage is :measured(Scored { measurement, finding: :proposed(proposal), .. }) {
-    result.unchecked
-      == some(extent.unchecked(proposal.series, measurement.reexamined).map(run => of_run(run)))
+    extent = (old known) else state.extent()
+    known == some(extent)
+      and result.unchecked
+        == some(extent.unchecked(proposal.series, measurement.reexamined).map(run => of_run(run)))
   } else {
-    result.unchecked is none
+    known == old known and result.unchecked is none
   }
 
   var view = SampleView {
@@ -159,8 +156,10 @@ fn of_sample(id: Str, sample: Sample, extent: Extent) -> SampleView {
         :proposed(proposal) => {
           view.years = proposal.series.years()
           view.fit = of_ranking(proposal.ranking)
+          extent = known.take() else state.extent()
           view.unchecked =
             extent.unchecked(proposal.series, scored.measurement.reexamined).map(run => of_run(run))
+          known = extent
         }
       }
     }
