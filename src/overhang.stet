@@ -39,6 +39,10 @@ pub fn Extent.unchecked(self, series: Series, reexamined: [Bool]) -> List<Stretc
   size = reexamined.size
   var needs_look = List.filled(size, false)
   for new in 0..size {
+    invariant every ring in 0..size {
+      needs_look[ring] == (not reexamined[ring] and @is_near_new(series, new, ring))
+    }
+
     if @is_inside[series.first_year - earliest_year + new] { continue }
     for ring in max(new - margin, 0)..min(new + margin + 1, size) {
       needs_look[ring] = not reexamined[ring]
@@ -49,7 +53,14 @@ pub fn Extent.unchecked(self, series: Series, reexamined: [Bool]) -> List<Stretc
 }
 
 pub spec fn Extent.is_unchecked(self, series: Series, reexamined: [Bool], ring: Int) -> Bool {
-  0 <= ring < reexamined.size and not reexamined[ring] and any new in 0..series.widths.size {
+  0 <= ring < reexamined.size
+    and not reexamined[ring]
+    and @is_near_new(series, series.widths.size, ring)
+}
+
+// Whether one of the series' first `rings` is outside these years, and within 30 of this one.
+spec fn Extent.is_near_new(self, series: Series, rings: Int, ring: Int) -> Bool {
+  any new in 0..rings {
     not @has(series.first_year + new) and new - 30 <= ring <= new + 30
   }
 }

@@ -5,15 +5,14 @@ import error
 import server/http
 import server/jobs { Queue }
 import server/saved_state { Tx }
-import ./measurement { Scored }
-import ./scoring
+import ./scoring { Score }
 import ./state { Rescorings, State, database }
 
 pub fn add_to(edit router: http.Router<Text>) {
   router.background(() => Rescorings {}.run(database, :one_peer, _ => rescore_next(), save))
 }
 
-data Rescored { id: Text, scored: Scored }
+data Rescored { id: Text, scored: Score }
 
 fn rescore_next() -> Rescored? {
   (state, now) = (database.state(), Clock.now())

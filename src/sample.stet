@@ -53,6 +53,13 @@ pub fn Acceptance.measurement(self) -> Measurement {
 
 // `earlier` has the years of the series that were accepted before it.
 pub fn Acceptance.unchecked(self, earlier: Extent) -> List<Stretch> {
+  // It passes just if every ring that rests on one person's count is well inside those years.
+  claim result.is_empty() == every ring in 0..@series.widths.size {
+    (@reexamined is some(marks) and marks[ring]) or every near in 0..@series.widths.size {
+      (near - ring).abs() > 30 or earlier.has(@series.first_year + near)
+    }
+  }
+
   earlier.unchecked(@series, @marks())
 }
 

@@ -7,7 +7,10 @@ import ./rings
 import ./sample { Sample }
 import ./state { State, database }
 
-pub fn score(state: State, id: Str, measurement: Measurement, now: Moment) -> Scored {
+// What scoring can find. It never sends rings back in the lead's name.
+pub type Score = Scored where it.finding is not :doubted(_)
+
+pub fn score(state: State, id: Str, measurement: Measurement, now: Moment) -> Score {
   Scored(id, measurement, state.reference_for(id), state.reference_version, rings.year_of(now))
 }
 
@@ -17,7 +20,7 @@ pub fn prepare(
   request: Request,
   id: Str,
   measure: pure fn(Sample) -> Measurement fails error.Error,
-) -> Scored? {
+) -> Score? {
   now = Clock.now()
   database.read(request, state => {
     sample = try state.samples.get(id)
@@ -28,7 +31,7 @@ pub fn prepare(
 
 // Scores an accepted series against those that would stay if it were withdrawn. Returns none if
 // there's no such series.
-pub fn prepare_withdrawal(request: Request, id: Str) -> Scored? {
+pub fn prepare_withdrawal(request: Request, id: Str) -> Score? {
   now = Clock.now()
   database.read(request, state => {
     some(:accepted(acceptance)) = state.samples.get(id)?.stage else return none
@@ -40,7 +43,7 @@ pub fn prepare_withdrawal(request: Request, id: Str) -> Scored? {
   })
 }
 
-pub fn confirm(prepared: Scored?, measurement: Measurement) -> Scored {
+pub fn confirm(prepared: Score?, measurement: Measurement) -> Score {
   if prepared is some(scored) and scored.measurement == measurement { return scored }
   fail error.conflict(
     "the sample changed while it was being scored, so try again",

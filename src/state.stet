@@ -74,6 +74,18 @@ pub fn State.extent(self) -> Extent {
 
   var extent = Extent()
   for row in @samples.all_with_key(it => it.status, Status.accepted.name) {
+    invariant every year: Int {
+      if extent.has(year) {
+        any id: Text { @spans(id, year) }
+      }
+    }
+
+    invariant every id: Text {
+      every year: Int {
+        if @spans(id, year) { _rest.rows_left().has(id) or extent.has(year) }
+      }
+    }
+
     if row.value().stage is :accepted(acceptance) { extent.add(acceptance.series.years()) }
   }
 
