@@ -3,7 +3,8 @@
 An HTTP service that queues wood samples for measuring, and dates their ring widths. It slides each
 series along the accepted ones in overlapping windows. Where the best alignment jumps, it sends just
 that stretch to a second technician. A clean, strong match becomes a proposal for the lead scientist
-to accept, and the reference grows. NOTES.md has the rules and the open questions.
+to accept, and the reference grows. Rings that would extend it need a second technician's look first.
+NOTES.md has the rules and any open questions.
 
 ## Running it
 
@@ -42,6 +43,52 @@ call $bo /samples/$id/correction "$fix" | jq '{status, years, fit}'
 call $lead /samples/$id/accept '{"first_year":1830,"last_year":1969}' | jq '.entries[70]'
 ```
 
+## Extending the reference
+
+Rings that overhang the reference are compared with nothing, and later samples are dated by them. So
+they aren't accepted on one person's count. A ring, missing or not, is *new* if its year is outside the
+first to last years of every accepted series. It's *unchecked* if it's new or within 30 rings of a new
+one, and no second technician has reexamined it, whether for a break or for the lead.
+
+Nothing is sent back for this automatically, since accepting one sample often covers its neighbors.
+The lead sends back each run in a proposal's `unchecked`, one at a time. This goes on from above.
+
+```bash
+# A post grew from 1750 to 1899, so its first 50 rings are older than the reference.
+post=$({
+  for _ in {1..50}; do echo $((500 + RANDOM % 1500)); done
+  for width in $(jq '.[:100][]' <<< $tree); do echo $((width + RANDOM % 200)); done
+} | jq -sc .)
+id=$(call $lead /samples '{"label":"gate post"}' | jq -r .id)
+call $ann /samples/$id/claim | jq .status
+
+# Ann overlooks the ring of 1770, and nothing shows it. Rings 1 to 79 are unchecked.
+proposal=$(call $ann /samples/$id/widths "$(jq -c '{widths: (.[:20] + .[21:])}' <<< $post)")
+jq -c '{years, unchecked}' <<< $proposal
+call $lead /samples/$id/accept '{"first_year":1751,"last_year":1899}' | jq .error
+
+# The lead sends those back. Bo counts 80, and the post is accepted in its true years.
+call $lead /samples/$id/reexamine "$(jq -c '.unchecked[0]' <<< $proposal)" | jq .status
+fix=$(call $bo /claims | jq -c --argjson post $post \
+  '.stretch | {first_ring, last_ring, widths: $post[:80]}')
+call $bo /samples/$id/correction "$fix" | jq -c '{years, unchecked}'
+call $lead /samples/$id/accept '{"first_year":1750,"last_year":1899}' | jq .status
+```
+
+**A mistake further in, a ring that never formed, or one that both technicians overlook can still go
+unnoticed. A lab needs two members to extend its reference** by anything but an anchor, since nobody
+checks a sample that they measured first.
+
+A withdrawal can leave other series' rings with nothing behind them, and series that were accepted
+before this rule count as never reexamined. So `GET /reference` has `unchecked` too: a list of
+`{sample, first_ring, last_ring}`, in order of acceptance and then from the pith. There, a series'
+rings are new if they're outside every series that was accepted before it and still is. Series that
+leave only when they're named, such as anchors, are never listed.
+
+Being listed takes nothing out of the reference. To check a listed series, withdraw it (with any that
+rest on it), send back its unchecked rings, and accept it again. A series remembers which rings were
+reexamined until `remeasure`.
+
 ## The API
 
 Widths are whole micrometres (1 to 100,000), from pith to bark, with `null` for a missing ring. A
@@ -59,13 +106,14 @@ series has at most 5,000, and rings count from 1. Years run from -20000, and 0 i
 | `GET /samples?status=&limit=&from=` | members | A page. Pass its `next` as `from` |
 | `GET /samples/:id` | members | One sample, with its `widths` or dated `entries` |
 | `GET /samples/:id/alignment` | members | A fresh score, with each window's best fit |
-| `GET /reference` | members | How many series support each run of years |
+| `GET /reference` | members | How many series support each run of years, and its `unchecked` rings |
 | `GET /queue` | members | The first 200 samples open to you, thinnest years first |
 | `POST /claims`, `POST /samples/:id/claim` | members | Claims the first (204 if none) or a chosen one |
 | `DELETE /samples/:id/claim` | holder, lead | Releases it |
 | `POST /samples/:id/widths` `{widths}` | holder | Submits a whole series |
 | `POST /samples/:id/correction` `{first_ring, last_ring, widths}` | holder | Replaces the stretch, with more or fewer rings |
-| `POST /samples/:id/accept` `{first_year, last_year}` | lead | Accepts the proposal, if it still has those years |
+| `POST /samples/:id/accept` `{first_year, last_year}` | lead | Accepts the proposal, if it still has those years and no unchecked ring. That's checked last, and gets 409 `unchecked_rings` |
+| `POST /samples/:id/reexamine` `{first_ring, last_ring}` | lead | Sends back any rings of a proposed or undated sample |
 | `POST /samples/:id/remeasure` | lead | Discards the widths, and queues the sample again |
 | `POST /samples/:id/withdraw` | lead | Takes a series out of the reference, with those that rested on it, and scores them again |
 
@@ -73,11 +121,17 @@ A sample's `status` is one of these:
 - `unmeasured`.
 - `reexamine`. Its `stretch` has the rings to look at, their `widths`, the `likeliest_ring` to follow
   the mistake, and `rings_missing`, which is negative for extra rings and absent if one side matches
-  nowhere.
+  nowhere. If the lead sent it back, it has their id as `requested_by` in place of those two.
 - `undated`. Its `reason` is `weak`, `nearly_tied`, `too_little_overlap`, `impossible_years`,
   `unresolved_break`, `awaiting_score` or `duplicate`.
-- `proposed`, with its `years`, and the t-value and overlap of its best `fit` and the runner-up.
+- `proposed`, with its `years`, and the t-value and overlap of its best `fit` and the runner-up. Its
+  `unchecked` has the longest runs of such rings by the current reference, from the pith outward, as
+  `{first_ring, last_ring}`.
 - `accepted`.
+
+Sending rings back gets 409 `wrong_status` for any other status or a `duplicate`, then 400 `bad_rings`
+if they're out of order or outside the series, then 409 `already_reexamined` if half of them or more
+have been. Otherwise they're claimed, corrected and scored as any stretch is.
 
 When a series is withdrawn, another stays only if 40 or more of its measured rings are in years
 supported by series that were accepted before it, and that stay too. Anchors, and series that were
@@ -111,6 +165,11 @@ Each of these is also checked on every change.
 - A stretch stays as it is until it's answered, or the lead discards the widths. Each answer leaves
   fewer rings that only one technician has seen, so a sample can't circulate forever unless the lead
   starts it again.
+- Unless there's a break, only the lead sends rings back, under their own name. That changes no width.
+- A ring is marked as reexamined only inside a stretch, by the second technician who answers it. Every
+  other mark stays with its ring, through acceptance and withdrawal, until the widths are discarded.
+- Apart from a new anchor, no series is accepted while it has an unchecked ring, by the reference as it
+  is at that moment.
 - Until a claim runs out, only its holder or the lead can change the sample.
 
 These proofs assume that the data was saved by this program, and that the server library rightly
@@ -132,6 +191,8 @@ A change that would break one of these saves nothing. That no route tries to is 
 | A series is found to be a copy just if it shares 40 measured widths in a row with one in its reference, and the lowest such id is named. Its verdict is then `duplicate`, and no other series' is | That the anchor route looks for one, and that replies show it, are only tested |
 | A correction is spliced in exactly, and refused only if the series would be invalid. Its rings are marked as reexamined, and every other mark stays with its ring | That the saved rings are the ones in the request is only tested |
 | The check before accepting passes just if the lead named the proposal's first and last years, and a score against the current reference gives the same series | That the route makes this check, with a fresh score, is only tested |
+| A proposal's unchecked runs have just the rings that are new or within 30 of a new one, and aren't reexamined. They're in order, and none could be longer. The reference's years are just those from the first to the last of some accepted series | Numbering the runs from 1 in a reply is only tested. So is the list in `GET /reference`, which has to take the series in order |
+| Rings are sent back for the lead just if the sample is proposed or undated and isn't a `duplicate`, and they're in the series and under half reexamined. The stretch is the one that was named, and keeps any proposed years for the queue | Which refusal is given is only tested |
 | Of the accepted series, taken in order, one stays just if it needs no support, or has 40 measured rings in years supported by earlier ones that stay | That it's given every accepted series in order, and that the reply lists those that left, are only tested |
 | An accepted series is shown with one entry for each consecutive year, and just its missing rings marked. A sample shows years only if it's proposed or accepted, and a stretch shows the rings that were sent back | Writing that as JSON, and the alignment report, are only tested |
 | A claim is granted, for 24 hours, just if the sample has work for that member and nobody else's claim is running | That a member holds only one sample is checked on every change |
@@ -139,14 +200,19 @@ A change that would break one of these saves nothing. That no route tries to is 
 
 ### Only tested
 - The routes of the queue, against a plain list on generated days in the lab.
-- Which series leave with a withdrawn one, against a plain list on generated references.
-- That older data still opens, and that its series leave only when they're named.
+- Which series leave with a withdrawn one, and which rings the reference lists as unchecked, against a
+  plain list on generated references.
+- That older data still opens, that the oldest series leave only when they're named, and that an
+  overhang accepted before the second look stays and is listed.
+- That one sample with a ring overlooked at each place in or beside its overhang isn't accepted in the
+  wrong years, and that a second look finds the right ones.
 - Rescoring after the reference changes.
 - That sound series make the matching better, whichever years they deepen.
 - That one freak or mistyped width leaves the other rings' pattern much as it was.
 - Who can use each route, and that generated requests cause no panic and break no rule.
-- Simultaneous claims, corrections, acceptances, copies and withdrawals.
-- That acknowledged widths, corrections, acceptances and withdrawals survive crashes and disk failures.
+- Simultaneous claims, corrections, acceptances, copies, withdrawals and sending rings back.
+- That acknowledged widths, stretches, corrections, acceptances and withdrawals survive crashes and
+  disk failures.
 - The largest sample against the longest reference, through the built server.
 
 ### How well it matches
@@ -168,9 +234,10 @@ any row gets worse.
 | A ring counted twice 10 from the pith | | 287 | 637 | 43 | 33 |
 | A ring counted twice 10 from the bark | | 303 | 656 | 6 | 35 |
 
-So **a mistake near either end, or in rings that overhang the reference, can go unnoticed,** and the
-rings beyond it are then a year out. One that's found comes back in about 25 rings. The longest
-sample takes about a second against the longest reference.
+So **a mistake near either end, or in rings that overhang the reference, can go unnoticed** by the
+matching, and the rings beyond it are then a year out. Only an overhang and the rings beside it must
+have a second look. A mistake that's found comes back in about 25 rings. The longest sample takes
+about a second against the longest reference.
 
 Other conditions are harder than the table's. These rates were measured once, and no test keeps them.
 - **A reference of one tree.** If samples correlate with it at only 0.4, about a third of sound ones
