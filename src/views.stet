@@ -99,31 +99,38 @@ spec fn StretchView.is_of(self, stretch: Stretch, widths: Widths) -> Bool {
     and @widths == widths[stretch.start..stretch.end]
 }
 
+// Only a proposed or accepted sample shows years, and they're its series'.
+spec fn SampleView.has_years_of(self, sample: Sample) -> Bool {
+  match sample.dated_series() {
+    some(series) => @years is some(years)
+      and years.first == series.first_year
+      and years.last - years.first + 1 == series.widths.size
+    none => @years is none and @fit is none
+  }
+}
+
+spec fn SampleView.has_stretch_of(self, sample: Sample) -> Bool {
+  if sample.stage is :measured(Scored { measurement, finding: :reexamine(found), .. }) {
+    @stretch is some(shown) and shown.is_of(found.stretch, measurement.widths)
+  } else if sample.stage is :measured(Scored { measurement, finding: :doubted(doubt), .. }) {
+    @stretch is some(shown) and shown.is_of(doubt.stretch, measurement.widths)
+  } else {
+    @stretch is none
+  }
+}
+
 // Everything but the whole series of widths.
 pub fn summary(id: Str, sample: Sample, state: State) -> SampleView {
-  var extent: Extent? = none
-  summary_in_list(id, sample, state, edit extent)
+  claim result.has_years_of(sample) and result.has_stretch_of(sample)
+
+  var known: Extent? = none
+  summary_in_list(id, sample, state, edit known)
 }
 
 // Finding the reference's years reads every accepted series. So that's left until a proposal needs
 // them, and they're kept in `known` for the rest of the list.
 pub fn summary_in_list(id: Str, sample: Sample, state: State, edit known: Extent?) -> SampleView {
-  // Only a proposed or accepted sample shows years, and they're its series'.
-  claim match sample.dated_series() {
-    some(series) => result.years is some(years)
-      and years.first == series.first_year
-      and years.last - years.first + 1 == series.widths.size
-    none => result.years is none and result.fit is none
-  }
-
-  claim if sample.stage is :measured(Scored { measurement, finding: :reexamine(found), .. }) {
-    result.stretch is some(shown) and shown.is_of(found.stretch, measurement.widths)
-  } else if sample.stage is :measured(Scored { measurement, finding: :doubted(doubt), .. }) {
-    result.stretch is some(shown) and shown.is_of(doubt.stretch, measurement.widths)
-  } else {
-    result.stretch is none
-  }
-
+  claim result.has_years_of(sample) and result.has_stretch_of(sample)
   claim if sample.stage is :measured(Scored { measurement, finding: :proposed(proposal), .. }) {
     extent = (old known) else state.extent()
     known == some(extent)
