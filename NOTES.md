@@ -1,7 +1,10 @@
 # Notes
 
 ## Open questions
-None.
+- Should the lead be able to assign a `reexamine` sample to the technician who measured it first? The
+  ticket for assigning says "whichever technician I name", but rules 5 and 11 forbid that one, and it
+  doesn't mention them. So they're kept: it gets 409 `not_open`, after the ticket's own refusals. To
+  have that technician do it again, the lead can `remeasure` it and then assign it.
 
 ## What must always hold
 1. My sample is never scored against a reference that includes it.
@@ -21,6 +24,9 @@ None.
     Series that were accepted before this rule stay.
 11. A ring counts as reexamined only if someone other than the sample's first technician has answered
     for it. That's remembered through acceptance and withdrawal, until the lead discards the widths.
+12. An assigned sample has one holder, who holds nothing else, even after a crash or simultaneous
+    requests. Only the lead assigns one.
+13. Assigning changes only who holds the sample, and until when. A refused assignment changes nothing.
 
 ## Other rules
 - It serves one lab: every member sees every sample. The lead may also work as a technician.
@@ -47,8 +53,8 @@ None.
   proposal, and otherwise the lead's estimate, up to the current year. Samples with no such years come
   last, and equals go oldest first.
 - A member holds one claim. Claiming again renews it. After 24 hours someone else may take it over,
-  and until they do, its holder can still submit. Disabling a technician doesn't end their claim, but
-  the lead can release it.
+  and until they do, its holder can still submit. Disabling a technician doesn't end their claim. The
+  lead can release any claim, or end it by assigning the sample to someone else.
 - A sample's breaks are sent back one at a time, from the pith outward. A stretch isn't sent if half
   of it or more has been reexamined already, whoever asked for that.
 - The lead may answer for rings that they sent back, unless they measured the sample first. A withdrawn
