@@ -110,6 +110,7 @@ series has at most 5,000, and rings count from 1. Years run from -20000, and 0 i
 | `GET /queue` | members | The first 200 samples open to you, thinnest years first |
 | `POST /claims`, `POST /samples/:id/claim` | members | Claims the first (204 if none) or a chosen one |
 | `DELETE /samples/:id/claim` | holder, lead | Releases it |
+| `POST /samples/:id/assign` `{technician}` | lead | Hands an `unmeasured` or `reexamine` sample to a technician |
 | `POST /samples/:id/widths` `{widths}` | holder | Submits a whole series |
 | `POST /samples/:id/correction` `{first_ring, last_ring, widths}` | holder | Replaces the stretch, with more or fewer rings |
 | `POST /samples/:id/accept` `{first_year, last_year}` | lead | Accepts the proposal, if it still has those years and no unchecked ring. That's checked last, and gets 409 `unchecked_rings` |
@@ -128,6 +129,12 @@ A sample's `status` is one of these:
   `unchecked` has the longest runs of such rings by the current reference, from the pith outward, as
   `{first_ring, last_ring}`.
 - `accepted`.
+
+Assigning gives a technician an ordinary claim for 24 hours, or renews theirs, and ends anyone else's
+at once. It gets 404 for an unknown sample, then 400 `bad_technician` unless the id is in
+`GET /technicians` and isn't disabled, then 409 `not_open` for any other status, then 409
+`holding_another` if they hold a different sample, even an overdue one. Last, **a stretch can't be
+assigned to the technician who measured the sample first,** which gets 409 `not_open` too.
 
 Sending rings back gets 409 `wrong_status` for any other status or a `duplicate`, then 400 `bad_rings`
 if they're out of order or outside the series, then 409 `already_reexamined` if half of them or more

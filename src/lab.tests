@@ -24,6 +24,17 @@ pub fn hire(lead: TestClient, name: Str) -> TestClient {
   signed_in(name)
 }
 
+pub fn technician_id(lead: TestClient, name: Str) -> Text {
+  listed = lead.get("/technicians")
+  for at in 0..listed.int_at("technicians.size") {
+    if listed.text_at("technicians.{at}.name") == name {
+      return listed.text_at("technicians.{at}.id")
+    }
+  }
+
+  panic("no such technician")
+}
+
 data NewSample is json.Json { label: Text, estimate: Years? }
 data NewAnchor is json.Json { label: Text, first_year: Year, widths: Widths }
 
@@ -41,6 +52,10 @@ pub fn lead_with_reference() -> TestClient {
   lead = signed_in("lead")
   _ = anchor(lead, "anchor", 1700, wood.tree(100, 1700, 300, signal: 0.9))
   lead
+}
+
+pub fn assign(client: TestClient, id: Str, technician: Str) -> Reply {
+  client.post("/samples/{id}/assign", json.object().put("technician", technician).finish())
 }
 
 pub fn widths_body(widths: Widths) -> Text { json.object().put("widths", widths).finish() }

@@ -4,8 +4,8 @@ import server/access_test { Customer }
 import server/request_search
 import server/scenarios { TestClient, wait }
 import ./lab {
-  accept_as, anchor, check_rings, confirm, correct, hire, lead_with_reference, measure, register,
-  send_back, signed_in, true_rings, widths_body, with_server,
+  accept_as, anchor, assign, check_rings, confirm, correct, hire, lead_with_reference, measure,
+  register, send_back, signed_in, technician_id, true_rings, widths_body, with_server,
 }
 import ./rings { Years }
 import ./wood
@@ -92,8 +92,10 @@ fn set_up_lab(name: Str) -> Customer {
   expect correct(second, sent, true_rings(sent, tree)).status() == 200
   expect lead.post("/samples/{elm}/remeasure", "").status() == 200
   yew = register(lead, "{name} yew")
+  expect assign(lead, yew, technician_id(lead, "{name}1")).status() == 200
   _ = measure(first, yew, tree)
   expect send_back(lead, yew, 1, 10).status() == 200
+  expect assign(lead, yew, technician_id(lead, "{name}2")).status() == 200
   expect confirm(second, yew).status() == 200
 
   // The same stretch is left open, so that the correction above works when it's replayed.
@@ -115,6 +117,7 @@ fn set_up_lab(name: Str) -> Customer {
       "/samples/:id/withdraw",
       "/samples/:id/remeasure",
       "/samples/:id/reexamine",
+      "/samples/:id/assign",
     ],
   }
 }

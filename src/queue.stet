@@ -1,7 +1,7 @@
-// The routes by which technicians claim samples. Each holds one at a time.
+// The routes by which technicians claim samples, or are assigned them. Each holds one at a time.
 import error
 import json { Json }
-import server/http { Request, Response, SignedIn }
+import server/http { Request, Response, SignedIn, Staff }
 import server/saved_state { Tx }
 import server/verbs { Verbs }
 import ./coverage { Coverage }
@@ -15,6 +15,7 @@ pub fn add_routes(edit router: http.Router<Text>) {
   router.write("POST /claims", claim_next)
   router.write("POST /samples/:id/claim", claim_chosen)
   router.write("DELETE /samples/:id/claim", release)
+  router.write("POST /samples/:id/assign", assign)
 }
 
 // The ids of the samples that are open to a technician. Those likely to cover the thinnest years
@@ -155,4 +156,35 @@ fn release(caller: SignedIn<Text>, request: Request, id: Str) -> Response {
     state.samples.put(id, sample)
     http.empty(204)
   })
+}
+
+data Assignment is Json { technician: Text }
+
+fn assign(lead: Staff<Text>, request: Request, id: Str, body: Assignment) -> Response {
+  database.write(request, lead, (state, tx) => {
+    var sample = state.sample(id)
+    if not is_active_technician(tx, body.technician) {
+      fail error.bad_request("that isn't an active technician's id", code: "bad_technician")
+    }
+
+    if sample.status() is not :unmeasured | :reexamine {
+      fail error.conflict("that sample isn't waiting for a technician", code: "not_open")
+    }
+
+    if held_by(state, body.technician) is some(held) and held != id {
+      fail error.conflict("that technician holds another sample", code: "holding_another")
+    }
+
+    // Even the lead can't have someone check their own work.
+    if not sample.assign_to(body.technician, tx.now) {
+      fail error.conflict("that technician measured it first, so can't check it", code: "not_open")
+    }
+
+    state.samples.put(id, sample)
+    http.json_of(200, views.summary(id, sample, state))
+  })
+}
+
+fn is_active_technician(tx: Tx, id: Str) -> Bool {
+  tx.members.get(id) is some(member) and member.role < lead_role and not member.disabled
 }

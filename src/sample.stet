@@ -162,6 +162,14 @@ pub fn Sample.lend_to(edit self, technician: Str, now: Moment) -> Bool {
   true
 }
 
+// Like `lend_to`, but it ends anyone else's claim, even one that's still running.
+pub fn Sample.assign_to(edit self, technician: Str, now: Moment) -> Bool {
+  var unclaimed = Sample { ..copy self, lease: none }
+  if not unclaimed.lend_to(technician, now) { return false }
+  @lease = unclaimed.lease
+  true
+}
+
 // The years that work on this sample would probably add to the reference.
 pub fn Sample.likely_years(self, this_year: Year) -> Years? {
   // No ring is from the future, however bare those years look.
