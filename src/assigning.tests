@@ -1,3 +1,4 @@
+import tasks
 import time
 import server/scenarios { Reply, TestClient, hour, kill, minute, start, wait }
 import ./lab {
@@ -197,5 +198,77 @@ test "an assigned sample is released or taken over like any that's claimed" {
     expect refusal(bo.claim_on(s)) == "409 not_open"
     wait(2 * hour)
     expect bo.claim_on(s).status() == 200
+  })
+}
+
+// The id of whoever holds a sample.
+fn holder_of(lead: TestClient, id: Str) -> Text? {
+  shown = lead.get("/samples/{id}")
+  if shown.contains("claimed_by") { shown.text_at("claimed_by") } else { none }
+}
+
+test "a technician who is assigned one sample as they get another holds just one" {
+  with_server(() => {
+    Lab { lead, ann, s, t, .. } = Lab()
+    is_own_claim = each(true, false)
+    replies = simulate(only: [], () => tasks.map_index(2, at => {
+      if at == 0 { return assign(lead, s, ann.id) }
+      if is_own_claim { ann.claim_on(t) } else { assign(lead, t, ann.id) }
+    }))
+
+    (won, lost) = if replies[0].status() == 200 { (0, 1) } else { (1, 0) }
+    expect replies[won].status() == 200 and refusal(replies[lost]) == "409 holding_another"
+    expect holder_of(lead, [s, t][won]) == ann.id and holder_of(lead, [s, t][lost]) is none
+  })
+}
+
+test "a sample that's assigned to two technicians at once is held by one, and the other is free" {
+  with_server(() => {
+    Lab { lead, ann, bo, s, t, .. } = Lab()
+    statuses = simulate(
+      only: [],
+      () => tasks.map_index(2, at => assign(lead, s, [ann.id, bo.id][at]).status()),
+    )
+    expect statuses == [200, 200]
+
+    (holder, other) = if holder_of(lead, s) == ann.id { (ann, bo) } else { (bo, ann) }
+    expect holder_of(lead, s) == holder.id
+    expect refusal(holder.claim_on(t)) == "409 holding_another"
+    expect other.claim_on(t).status() == 200
+  })
+}
+
+test "submitting widths and assigning the sample away at the same time don't both succeed" {
+  with_server(() => {
+    Lab { lead, ann, bo, s, .. } = Lab()
+    expect ann.claim_on(s).status() == 200
+    replies = simulate(only: [], () => tasks.map_index(2, at => {
+      if at == 0 { ann.submit(s) } else { assign(lead, s, bo.id) }
+    }))
+
+    shown = lead.get("/samples/{s}")
+    if replies[0].status() == 200 {
+      expect refusal(replies[1]) == "409 not_open" and holder_of(lead, s) is none
+      expect shown.text_at("measured_by") == ann.id
+    } else {
+      expect refusal(replies[0]) == "409 not_claimed" and replies[1].status() == 200
+      expect shown.text_at("status") == "unmeasured" and holder_of(lead, s) == bo.id
+    }
+  })
+}
+
+test "whatever fails, a sample that's assigned away has one holder, who holds nothing else" {
+  set_time_limit(5m)
+  with_server(() => {
+    Lab { lead, ann, bo, s, t, .. } = Lab()
+    expect ann.claim_on(s).status() == 200
+    reply = simulate(() => assign(lead, s, bo.id))
+
+    is_saved = holder_of(lead, s) == bo.id
+    expect is_saved or reply.end is not :status(200)
+    (holder, other) = if is_saved { (bo, ann) } else { (ann, bo) }
+    expect holder_of(lead, s) == holder.id
+    expect refusal(holder.claim_on(t)) == "409 holding_another"
+    expect other.claim_on(t).status() == 200
   })
 }
