@@ -2,8 +2,8 @@
 // request has to get the same answer from both, and then every member has to see the same queue.
 import server/scenarios { Reply, TestClient, hour, kill, start, wait }
 import ./lab {
-  accept_as, anchor, correct, hire, lead_with_reference, register, true_rings, widths_body,
-  with_server,
+  accept_as, anchor, assign, correct, hire, lead_with_reference, refusal, register, technician_id,
+  true_rings, widths_body, with_server,
 }
 import ./rings { Widths, Years }
 import ./wood
@@ -11,6 +11,11 @@ import ./wood
 with scenarios
 
 type Member = lead | ann | bo
+
+fn Member.id(self, lead: TestClient) -> Text {
+  if self != :lead { return technician_id(lead, @name) }
+  lead.get("/samples?status=accepted").text_at("samples.0.accepted_by")
+}
 
 // A scene begins in March, and never waits until the next year.
 const this_year = 2027
@@ -37,6 +42,7 @@ type Step =
   | claim_next(Member)
   | claim_chosen(Member, u8)
   | release(Member, u8)
+  | assign(Member, u8)
   | work(Member)
   | remeasure(u8)
   | accept(u8)
@@ -97,6 +103,13 @@ fn Model.piece(edit self, id: Str) -> edit Piece {
   @pieces.first_where(it => it.id == id) else panic("no such sample")
 }
 
+fn Model.refusal_to_assign(self, piece: Piece, member: Member) -> Text? {
+  if member == :lead { return "400 bad_technician" }
+  if piece.progress is :proposed | :accepted { return "409 not_open" }
+  if (@held_by(member)?.id else piece.id) != piece.id { return "409 holding_another" }
+  if piece.progress == :sent_back(member) { "409 not_open" } else { none }
+}
+
 fn Model.pick(self, choice: u8) -> Piece { @pieces[Int(choice) % @pieces.size] }
 
 fn Model.lend(edit self, id: Str, member: Member) {
@@ -149,6 +162,16 @@ fn Model.take_step(edit self, step: Step, clients: [TestClient]) {
       may = member == :lead or piece.holder == some(member)
       expect status == if piece.holder is none { 409 } else if may { 204 } else { 403 }
       if may { @move_on(piece.id, piece.progress) }
+    }
+    :assign(member, choice) => {
+      piece = @pick(choice)
+      reply = assign(lead, piece.id, member.id(lead))
+      if @refusal_to_assign(piece, member) is some(expected) {
+        expect refusal(reply) == expected
+      } else {
+        expect reply.text_at("claimed_by") == member.id(lead)
+        @lend(piece.id, member)
+      }
     }
     :work(member) => {
       @take_step(:claim_next(member), clients)

@@ -8,6 +8,8 @@ import web
 
 data Login is Json { name: Text, password: Text }
 data Session is Json { token: Text }
+data Technician is Json { id: Text }
+data Assignment is Json { technician: Text }
 data Anchor is Json { label: Text, first_year: Int, widths: List<Int> }
 data Reported is Json { widths: List<Int> }
 data Correction is Json { first_ring: Int, last_ring: Int, widths: List<Int> }
@@ -155,9 +157,16 @@ fn main() {
     last_ring: max_rings,
   }))
 
+  // The lead claims that stretch, and then hands it to Bo.
   _ = lead.post_json<Sample>("/samples/{id}/claim", "\{}")
+  login = Login { name: "bo", password: "bo's password" }
+  technician = lead.post_json<Technician>("/technicians", json.encode(login)).id
+  assigned = lead.post_json<Sample>("/samples/{id}/assign", json.encode(Assignment { technician }))
+  check(assigned.stretch?.last_ring == some(max_rings), "the whole stretch is assigned")
+
+  bo = log_in(url, login.name, login.password)
   answer = Correction { first_ring: 1, last_ring: max_rings, widths }
-  _ = lead.post_json<Sample>("/samples/{id}/correction", json.encode(answer))
+  _ = bo.post_json<Sample>("/samples/{id}/correction", json.encode(answer))
   _ = lead.post_json<Sample>("/samples/{id}/accept", agreed)
   check(ann.get_json<Reference>("/reference").unchecked.is_empty(), "the reference is checked")
 
