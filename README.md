@@ -178,6 +178,7 @@ Each of these is also checked on every change.
 - Apart from a new anchor, no series is accepted while it has an unchecked ring, by the reference as it
   is at that moment.
 - Until a claim runs out, only its holder or the lead can change the sample.
+- Only the lead gives a sample to someone else, or renews someone else's claim.
 
 These proofs assume that the data was saved by this program, and that the server library rightly
 says who is calling and what their role is. They would also hold of a server that refused every
@@ -202,7 +203,8 @@ A change that would break one of these saves nothing. That no route tries to is 
 | Rings are sent back for the lead just if the sample is proposed or undated and isn't a `duplicate`, and they're in the series and under half reexamined. The stretch is the one that was named, and keeps any proposed years for the queue | Which refusal is given is only tested |
 | Of the accepted series, taken in order, one stays just if it needs no support, or has 40 measured rings in years supported by earlier ones that stay | That it's given every accepted series in order, and that the reply lists those that left, are only tested |
 | An accepted series is shown with one entry for each consecutive year, and just its missing rings marked. A sample shows years only if it's proposed or accepted, and a stretch shows the rings that were sent back | Writing that as JSON, and the alignment report, are only tested |
-| A claim is granted, for 24 hours, just if the sample has work for that member and nobody else's claim is running | That a member holds only one sample is checked on every change |
+| A member's own claim is granted, for 24 hours, just if the sample has work for them and nobody else's claim is running | That a member holds only one sample is checked on every change |
+| An assignment is granted, for 24 hours, just if the sample has work for that technician, whoever holds it. It changes only who holds the sample and until when, and changes nothing if it's refused | That they hold no other sample is checked on every change. That they're a technician who isn't disabled, which refusal is given, and that the route saves nothing else are only tested |
 | The queue lists just the samples that a member may claim, once each, by the mean need of their likely years, and equals by id. Future years don't count. A year's depth is the number of given series with a measured ring in it | That it's given just the accepted series, how `GET /reference` groups years into runs, that ids go oldest first, and that `POST /claims` takes the first are only tested |
 
 ### Only tested
@@ -217,9 +219,9 @@ A change that would break one of these saves nothing. That no route tries to is 
 - That sound series make the matching better, whichever years they deepen.
 - That one freak or mistyped width leaves the other rings' pattern much as it was.
 - Who can use each route, and that generated requests cause no panic and break no rule.
-- Simultaneous claims, corrections, acceptances, copies, withdrawals and sending rings back.
-- That acknowledged widths, stretches, corrections, acceptances and withdrawals survive crashes and
-  disk failures.
+- Simultaneous claims, assignments, corrections, acceptances, copies, withdrawals and sending rings back.
+- That acknowledged assignments, widths, stretches, corrections, acceptances and withdrawals survive
+  crashes and disk failures.
 - The largest sample against the longest reference, through the built server.
 
 ### How well it matches

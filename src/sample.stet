@@ -164,6 +164,14 @@ pub fn Sample.lend_to(edit self, technician: Str, now: Moment) -> Bool {
 
 // Like `lend_to`, but it ends anyone else's claim, even one that's still running.
 pub fn Sample.assign_to(edit self, technician: Str, now: Moment) -> Bool {
+  // Anyone that it has work for gets it for 24 hours, whoever held it, and nothing else changes.
+  claim result == (old self).has_work_for(technician)
+  claim @lease == if result { some(Lease { technician, until: now + 24h }) } else { old @lease }
+  claim identical(self, Sample { ..old self, lease: @lease })
+
+  // Nobody is handed their own work to check.
+  claim if result { not @is_held_by_its_measurer() }
+
   var unclaimed = Sample { ..copy self, lease: none }
   if not unclaimed.lend_to(technician, now) { return false }
   @lease = unclaimed.lease

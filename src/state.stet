@@ -321,6 +321,14 @@ pub State is saved_state.Stored {
 
     tx.guard_rule("only its holder or the lead changes a claimed sample", claims_are_respected)
 
+    lead_assigns = samples.all_changes(before.samples, (_, earlier, later) => {
+      lease = later?.lease else return true
+      is_lead or lease.technician == tx.user_id or earlier?.lease == some(lease)
+    })
+
+    kept_lead_assigns = tx.keeps_rule("only the lead gives a sample to someone else", lead_assigns)
+    proved require kept_lead_assigns
+
     second_is_another = samples.all_changes(before.samples, (_, _, later) => {
       not (later is some(sample) and sample.is_held_by_its_measurer())
     })

@@ -113,6 +113,14 @@ test "only its holder or the lead changes a claimed sample" {
   expect objection(lead_role, held_by("bo", 1h), Sample { label: "oak" }) is none
 }
 
+test "only the lead gives a sample to someone else" {
+  earlier = each(Sample { label: "oak" }, held_by("ann", 1h), held_by("bo", 0s), held_by("cy", 0s))
+  expect objection(lead_role, earlier, held_by("bo", 1h)) is none
+  expect objection(technician, earlier, held_by("ann", 2h)) is none
+  expect objection(technician, earlier, held_by("bo", 1h))
+    == "only the lead gives a sample to someone else"
+}
+
 fn scored(measurement: Measurement, reference: Reference) -> Sample {
   Sample { label: "oak", stage: :measured(Scored("s", measurement, reference, 0, 2027)) }
 }
