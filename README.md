@@ -204,7 +204,7 @@ A change that would break one of these saves nothing. That no route tries to is 
 | Of the accepted series, taken in order, one stays just if it needs no support, or has 40 measured rings in years supported by earlier ones that stay | That it's given every accepted series in order, and that the reply lists those that left, are only tested |
 | An accepted series is shown with one entry for each consecutive year, and just its missing rings marked. A sample shows years only if it's proposed or accepted, and a stretch shows the rings that were sent back | Writing that as JSON, and the alignment report, are only tested |
 | A member's own claim is granted, for 24 hours, just if the sample has work for them and nobody else's claim is running | That a member holds only one sample is checked on every change |
-| An assignment is granted, for 24 hours, just if the sample has work for that technician, whoever holds it. It changes only who holds the sample and until when, and changes nothing if it's refused | That they hold no other sample is checked on every change. That they're a technician who isn't disabled, which refusal is given, and that the route saves nothing else are only tested |
+| The last step of assigning gives a technician the sample, for 24 hours, just if it's unmeasured or is a stretch of someone else's work, whoever holds it. It changes only who holds the sample and until when, and nothing if it refuses | That they hold no other sample is checked on every change. The refusals before that step, such as for a disabled technician, and that the route saves nothing else, are only tested |
 | The queue lists just the samples that a member may claim, once each, by the mean need of their likely years, and equals by id. Future years don't count. A year's depth is the number of given series with a measured ring in it | That it's given just the accepted series, how `GET /reference` groups years into runs, that ids go oldest first, and that `POST /claims` takes the first are only tested |
 
 ### Only tested
@@ -219,7 +219,8 @@ A change that would break one of these saves nothing. That no route tries to is 
 - That sound series make the matching better, whichever years they deepen.
 - That one freak or mistyped width leaves the other rings' pattern much as it was.
 - Who can use each route, and that generated requests cause no panic and break no rule.
-- Simultaneous claims, assignments, corrections, acceptances, copies, withdrawals and sending rings back.
+- Simultaneous claims, assignments, corrections, acceptances, copies, withdrawals and sending rings
+  back.
 - That acknowledged assignments, widths, stretches, corrections, acceptances and withdrawals survive
   crashes and disk failures.
 - The largest sample against the longest reference, through the built server.

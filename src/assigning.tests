@@ -50,13 +50,28 @@ fn strong_tree(first_year: Int, rings: Int) -> Widths {
   wood.tree(1, first_year, rings, signal: 0.9)
 }
 
-// Assigns a sample, and expects it to be that technician's for 24 hours from now.
+// All that's shown of a sample, except who holds it and until when.
+fn apart_from_claim(lead: TestClient, id: Str) -> Text {
+  shown = lead.get("/samples/{id}")
+  var body = copy shown.body
+  for field in ["claimed_by", "claimed_until"] {
+    if shown.contains(field) {
+      body = body.replace(",\"{field}\":{shown.json_at(field)}", "")
+    }
+  }
+
+  body
+}
+
+// Assigns a sample, and expects only that it's that technician's for 24 hours from now.
 fn hand_over(lead: TestClient, id: Str, technician: Technician) -> Reply {
+  before = apart_from_claim(lead, id)
   earliest = Moment.from_ms(Clock.now().ms()) + 24h
   reply = assign(lead, id, technician.id)
   expect reply.status() == 200 and reply.text_at("claimed_by") == technician.id
   expect time.parse(reply.text_at("claimed_until")) is some(until)
     and earliest <= until <= Clock.now() + 24h
+  expect apart_from_claim(lead, id) == before
   reply
 }
 
@@ -119,9 +134,7 @@ test "a stretch that a disabled technician holds is assigned as it is" {
     sent = lab.send_s_back(has_break)
     expect bo.claim_on(s).status() == 200
     expect lead.delete("/technicians/{bo.id}").status() == 204
-    widths = lead.get("/samples/{s}").json_at("widths")
     expect hand_over(lead, s, cy).json_at("stretch") == sent.json_at("stretch")
-    expect lead.get("/samples/{s}").json_at("widths") == widths
 
     rings = if has_break {
       true_rings(sent, strong_tree(1830, 140))
@@ -135,7 +148,7 @@ test "a stretch that a disabled technician holds is assigned as it is" {
   })
 }
 
-test "a stretch isn't assigned to whoever measured the sample first, until the widths are discarded" {
+test "a stretch isn't assigned to whoever measured the sample first, until it's remeasured" {
   with_server(() => {
     lab = Lab()
     Lab { lead, ann, bo, s, t, .. } = lab
