@@ -46,7 +46,7 @@ call $lead /samples/$id/accept '{"first_year":1830,"last_year":1969}' | jq '.ent
 ## Extending the reference
 
 Rings that overhang the reference are compared with nothing, and later samples are dated by them. So
-they aren't accepted on one person's count. A ring, missing or not, is *new* if its year is outside the
+a second technician has to count them. A ring, missing or not, is *new* if its year is outside the
 first to last years of every accepted series. It's *unchecked* if it's new or within 30 rings of a new
 one, and no second technician has reexamined it, whether for a break or for the lead.
 
@@ -75,9 +75,11 @@ call $bo /samples/$id/correction "$fix" | jq -c '{years, unchecked}'
 call $lead /samples/$id/accept '{"first_year":1750,"last_year":1899}' | jq .status
 ```
 
-**A mistake further in, a ring that never formed, or one that both technicians overlook can still go
-unnoticed. A lab needs two members to extend its reference** by anything but an anchor, since nobody
-checks a sample that they measured first.
+**The second technician's count replaces the first, even if they disagree.** So a mistake of theirs can
+go unnoticed, and so can a mistake further in, or a ring that never formed.
+
+**A lab needs two members to extend its reference** by anything but an anchor, since nobody checks a
+sample that they measured first.
 
 A withdrawal can leave other series' rings with nothing behind them, and series that were accepted
 before this rule count as never reexamined. So `GET /reference` has `unchecked` too: a list of
@@ -151,7 +153,8 @@ A series is a copy if 40 of its widths in a row, skipping missing rings, equal 4
 sample's accepted series. Whenever it's scored, it's a `duplicate`, even if it jumps, and
 `duplicate_of` has the lowest such sample's id. The alignment report says the same, and a new anchor
 that's a copy gets 409 `duplicate`. Copies that were accepted before this rule stay. **Wood that's
-measured afresh isn't recognized,** so it can still count twice under two labels.
+measured afresh isn't recognized, and nor is a copy that's rounded or in other units.** Under a second
+label, it's scored against itself, and can count twice.
 
 A refusal is `{error, message}`. After a 409 `try_again`, send the same request again. A write may
 carry an `Idempotency-Key`.
@@ -161,16 +164,17 @@ carry an `Idempotency-Key`.
 ### Proved of the stored data, for every route and background job
 Each of these is also checked on every change.
 - Only the lead adds, removes or describes a sample, discards its widths, or changes the reference.
-- No new label has a control or invisible formatting character, by the Unicode library's categories.
+- No new label has a control or formatting character (Unicode's Cc and Cf). Two labels can still look
+  the same.
 - Apart from a new anchor, a series is accepted exactly as it was proposed, and never edited. The
   acceptance names the lead who made it.
-- An acceptance records its place in the order, and whether it's an anchor's. Neither changes.
+- The order in which series were accepted, and which are anchors, is recorded and stays as it is.
 - A sample's first widths come from its holder (or for an anchor, the lead), under their own name.
   That name stays until the lead discards the widths, and they never hold the sample meanwhile.
 - After that, widths change only inside the stretch that was sent back, and only by the second
   technician who holds it.
 - A stretch stays as it is until it's answered, or the lead discards the widths. Each answer leaves
-  fewer rings that only one technician has seen, so a sample can't circulate forever unless the lead
+  fewer rings that aren't marked as reexamined, so a sample can't circulate forever unless the lead
   starts it again.
 - Unless there's a break, only the lead sends rings back, under their own name. That changes no width.
 - A ring is marked as reexamined only inside a stretch, by the second technician who answers it. Every
@@ -191,21 +195,25 @@ A change that would break one of these saves nothing. That no route tries to is 
 - No series enters the reference if it's a copy of one that's there.
 
 ### Proved of the functions that the routes call
-| What's proved | Where the proof stops |
+For all of these, it's only tested that a route gives the function the right sample, widths or series,
+and then saves or shows its answer. A stored score is by the reference as it was when it was made, and
+in a large lab it can take minutes to catch up. Accepting always scores the sample again.
+
+| What's proved | What isn't |
 |-|-|
-| The reference for a sample is made from every other accepted series, once each, and from nothing else. Its pattern is their yearly mean, damped where they're few and then scaled, with a value for just the years in which one has a measured ring | That a route passes the right sample's id is only tested. So is the arithmetic that turns widths into a pattern, and scales it |
-| Dates come only from a fit that scores 6 or more over 40 rings or more, with every other scored position of the whole series under 80% of that | The scores, and that no position is skipped, are tested against a plain search |
-| A series that's seen to jump gets no dates, and unless it's a copy, each jump is inside a stretch. One of those is sent back, unless each is half reexamined already. The alignments picked to follow include every window's strong, clear match | Which matches count as strong and clear, following them, and so whether a real jump is seen, are only tested: against a plain search, and by the table below |
-| A series is found to be a copy just if it shares 40 measured widths in a row with one in its reference, and the lowest such id is named. Its verdict is then `duplicate`, and no other series' is | That the anchor route looks for one, and that replies show it, are only tested |
-| A correction is spliced in exactly, and refused only if the series would be invalid. Its rings are marked as reexamined, and every other mark stays with its ring | That the saved rings are the ones in the request is only tested |
-| The check before accepting passes just if the lead named the proposal's first and last years, and a score against the current reference gives the same series | That the route makes this check, with a fresh score, is only tested |
-| A proposal's unchecked runs have just the rings that are new or within 30 of a new one, and aren't reexamined. They're in order, and none could be longer. The reference's years are just those from the first to the last of some accepted series | Numbering the runs from 1 in a reply is only tested. So is the list in `GET /reference`, which has to take the series in order |
-| Rings are sent back for the lead just if the sample is proposed or undated and isn't a `duplicate`, and they're in the series and under half reexamined. The stretch is the one that was named, and keeps any proposed years for the queue | Which refusal is given is only tested |
-| Of the accepted series, taken in order, one stays just if it needs no support, or has 40 measured rings in years supported by earlier ones that stay | That it's given every accepted series in order, and that the reply lists those that left, are only tested |
-| An accepted series is shown with one entry for each consecutive year, and just its missing rings marked. A sample shows years only if it's proposed or accepted, and a stretch shows the rings that were sent back | Writing that as JSON, and the alignment report, are only tested |
-| A member's own claim is granted, for 24 hours, just if the sample has work for them and nobody else's claim is running | That a member holds only one sample is checked on every change |
-| The last step of assigning gives a technician the sample, for 24 hours, just if it's unmeasured or is a stretch of someone else's work, whoever holds it. It changes only who holds the sample and until when, and nothing if it refuses | That they hold no other sample is checked on every change. The refusals before that step, such as for a disabled technician, and that the route saves nothing else, are only tested |
-| The queue lists just the samples that a member may claim, once each, by the mean need of their likely years, and equals by id. Future years don't count. A year's depth is the number of given series with a measured ring in it | That it's given just the accepted series, how `GET /reference` groups years into runs, that ids go oldest first, and that `POST /claims` takes the first are only tested |
+| A sample is scored against every other accepted series, once each, and nothing else. Each year's value is their mean, which counts for less where they're few. A year in which none has a measured ring has no value | The arithmetic that turns widths into those values is only tested |
+| Dates come only from a fit with a t-value of 6 or more over 40 rings or more. Every other position that was scored for the whole series is under 80% of that | The scores, and that no position is skipped, are tested against a plain search |
+| If the matching finds a jump, the series gets no dates. Unless it's a copy, a stretch around one of its jumps is sent back, if any such stretch is under half reexamined. The search for jumps is given every window's strong, clear match | Finding a jump is only tested, and **some real ones are missed** (see "How well it matches") |
+| A series is a `duplicate` just if it shares 40 measured widths in a row with another accepted series. The lowest such id is named | That a new anchor is looked at too is checked on every change |
+| A correction replaces exactly its stretch, and is refused only if the series would be invalid. All its rings are marked as reexamined, and every other mark stays with its ring | Nothing compares its count with the first technician's |
+| The check before accepting passes just if the lead named the proposal's first and last years, and a score against the current reference gives the same series | That the route makes this check is only tested |
+| A proposal's unchecked rings are just those that are new or within 30 of a new one, and aren't reexamined. They're given in order, in runs that couldn't be longer | The list in `GET /reference` is only tested |
+| The lead can send rings back just if the sample is proposed or undated and isn't a `duplicate`, and the rings are in the series and under half reexamined. Just those rings go back, and the queue keeps any proposed years | Which refusal is given is only tested |
+| After a withdrawal, a series stays just if it's an anchor, is older than this rule, or has 40 measured rings in years supported by earlier series that stay | It needn't match those series |
+| An accepted series is shown with one entry for each consecutive year, and just its missing rings marked. A sample shows years only if it's proposed or accepted, and a stretch shows the rings that were sent back | The alignment report is only tested |
+| A member can claim a sample, for 24 hours, just if it's unmeasured or has a stretch of someone else's work, and nobody else's claim on it is running | They're also refused if they hold another sample. That nobody holds two is checked on every change |
+| Assigning gives the technician such a sample for 24 hours, whoever holds it. It changes only who holds it and until when, and nothing if it refuses | The refusals for an unknown or disabled technician, or one who holds another sample, are only tested |
+| The queue has just the samples that a member may claim, once each. Those whose likely years have the least support come first, by the mean of 1 / (1 + the number of series), and equals go by id. Future years don't count | That ids go oldest first, that `POST /claims` takes the first, and how `GET /reference` groups years into runs are only tested |
 
 ### Only tested
 - The routes of the queue, against a plain list on generated days in the lab.
@@ -252,5 +260,9 @@ about a second against the longest reference.
 Other conditions are harder than the table's. These rates were measured once, and no test keeps them.
 - **A reference of one tree.** If samples correlate with it at only 0.4, about a third of sound ones
   of 250 rings are sent back, and then stay undated until the reference is deeper.
+- **Four or more rings overlooked in one place.** With four overlooked 30 rings from the bark, about
+  one sample in six was proposed wrongly, and one in sixteen at 40 rings. REVIEWS.md has this as a bug.
+- **Two mistakes that cancel out.** With a ring overlooked in the middle, and another counted twice 20
+  rings later, 79 of 200 samples were proposed, with the rings between them a year out.
 - **A short sample and a long reference.** Against 20,000 years, 7 of 1,000 unrelated samples of 45
   rings were proposed.
